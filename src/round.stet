@@ -1,0 +1,114 @@
+// One secret, the evidence about it, and the verdict on each theory. The secret is private to this
+// module, so the screen can't show it early.
+import ./pieces { Row }
+import ./rules { Rule }
+import ./search { are_equivalent, is_shortest_difference, shortest_difference }
+
+pub type Source = given | experiment | counterexample
+
+pub data Evidence { row: Row, passes: Bool, source: Source }
+
+pub type Status = open | won | given_up
+
+// The numbers are positions on the bench.
+pub type Finding = new(Size) | known(Size)
+pub type Verdict = win | refuted_by(Size) | counterexample(Size)
+
+pub type Round { secret: Rule, pub readonly bench: List<Evidence>, pub readonly status: Status }
+  // The bench never lies.
+  claim every evidence in @bench { evidence.passes == @secret.passes(evidence.row) }
+  // The secret stays fixed, and evidence is never changed or removed.
+  claim every method { @secret == old @secret and @bench.starts_with(old @bench) }
+
+pub fn Round.new(secret: Rule, given: [Row]) -> Round {
+  claim result.secret == secret and result.status is :open
+
+  bench = given.map(row => Evidence { row, passes: secret.passes(row), source: :given })
+  Round { secret, bench, status: :open }
+}
+
+pub fn Round.revealed_secret(self) -> Rule? {
+  claim result == if @status is :open { none } else { some(@secret) }
+
+  if @status is :open { none } else { @secret }
+}
+
+// A row that's on the bench already isn't added again.
+pub fn Round.experiment(edit self, row: Row) -> Finding {
+  require @status is :open
+
+  claim @status is :open
+  claim match result {
+    :known(at) => @bench == old @bench and at < @bench.size and @bench[at].row == row
+    :new(at) => is_added(old @bench, @bench, at, :experiment) and @bench[at].row == row
+  }
+
+  if @bench.find_where(evidence => evidence.row == row) is some(at) { return :known(at) }
+  :new(@record(row, :experiment))
+}
+
+pub fn Round.propose(edit self, theory: Rule) -> Verdict {
+  require @status is :open
+
+  claim (result is :win) == are_equivalent(theory, @secret)
+  claim @status == if result is :win { Status.won } else { Status.open }
+  claim match result {
+    :win => @bench == old @bench
+    :refuted_by(at) => @bench == old @bench and at < @bench.size and @bench[at].refutes(theory)
+    :counterexample(at) => is_added(old @bench, @bench, at, :counterexample)
+      and is_shortest_difference(theory, @secret, @bench[at].row)
+  }
+
+  // The player is never told that a theory is wrong without a row on the bench that shows it, and
+  // never gets a counterexample when the bench had one already.
+  claim (result is :win)
+    == every evidence in @bench { theory.passes(evidence.row) == evidence.passes }
+  claim if result is :counterexample(_) {
+    every evidence in old @bench { theory.passes(evidence.row) == evidence.passes }
+  }
+
+  if @shortest_refutation(theory) is some(at) { return :refuted_by(at) }
+  if shortest_difference(theory, @secret) is some(row) {
+    return :counterexample(@record(row, :counterexample))
+  }
+
+  @status = :won
+  :win
+}
+
+pub fn Round.give_up(edit self) {
+  require @status is :open
+
+  @status = :given_up
+}
+
+fn Round.record(edit self, row: Row, source: Source) -> Size {
+  @bench.push(Evidence { row, passes: @secret.passes(row), source })
+  @bench.size - 1
+}
+
+fn Evidence.refutes(self, theory: Rule) -> Bool { theory.passes(@row) != @passes }
+
+// The shortest row is the easiest to check by eye.
+fn Round.shortest_refutation(self, theory: Rule) -> Size? {
+  var best: Size? = none
+  for at, evidence in @bench {
+    invariant match best {
+      some(found) => found < at and @bench[found].refutes(theory)
+      none => every earlier in @bench[..at] { not earlier.refutes(theory) }
+    }
+
+    is_longer = best is some(found) and evidence.row.size >= @bench[found].row.size
+    if evidence.refutes(theory) and not is_longer { best = at }
+  }
+
+  best
+}
+
+// The bench has gained just one row, at this position, which it didn't have before.
+spec fn is_added(before: [Evidence], after: [Evidence], at: Int, source: Source) -> Bool {
+  at == before.size
+    and after.size == at + 1
+    and after[at].source == source
+    and every earlier in before { earlier.row != after[at].row }
+}
