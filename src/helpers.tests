@@ -1,4 +1,5 @@
 // Short ways to write rows and rules in tests.
+import ./game { Game }
 import ./pieces { Color, Piece, Row, Shape }
 import ./rules { Clause, Kind, Phrase, Rule }
 
@@ -22,3 +23,10 @@ pub fn row_of(initials: Str) -> Row {
 pub fn rule_of(phrase: Phrase) -> Rule { :single(Clause { phrase }) }
 
 pub fn opposite_of(phrase: Phrase) -> Rule { :single(Clause { phrase, is_negated: true }) }
+
+// Gives up a copy of the game, to see its secret.
+pub fn peek(game: Game) -> Rule {
+  var spoiled = copy game
+  spoiled.give_up()
+  spoiled.round.revealed_secret() else panic("giving up reveals the secret")
+}

@@ -1,0 +1,87 @@
+// A run through the levels, and its score. As in golf, a lower score is better.
+import random { Rng }
+import ./levels { Level }
+import ./pieces { Row }
+import ./round { Finding, Round, Verdict }
+import ./rules { Rule }
+
+// A counterexample is a row that the player didn't have to think of, so it costs more than an
+// experiment. Otherwise guessing would beat testing.
+pub const counterexample_cost = 2
+pub const giving_up_cost = 5
+
+pub data LevelScore { level: Level, score: Size }
+
+pub fn LevelScore.stars(self) -> Size {
+  if @score <= @level.par { 3 } else if @score <= 2 * @level.par { 2 } else { 1 }
+}
+
+pub type Game {
+  // The level that's being played. Its score includes any rounds that were given up.
+  pub readonly current: LevelScore,
+  pub readonly earlier: List<LevelScore> = [],
+  pub readonly round: Round,
+  rng: Rng,
+}
+
+pub fn Game.new(level: Level, seed: u64) -> Game {
+  claim result.total_score() == 0
+
+  var rng = random.new(seed)
+  Game { current: LevelScore { level, score: 0 }, round: new_round(level, edit rng), rng }
+}
+
+pub fn Game.total_score(self) -> Int { @earlier.sum(past => past.score) + @current.score }
+
+pub fn Game.is_complete(self) -> Bool { @round.status is :won and @current.level.next() is none }
+
+pub fn Game.experiment(edit self, row: Row) -> Finding {
+  require @round.status is :open
+
+  claim @total_score()
+    == (old self).total_score()
+      + if (old @round.bench).any(evidence => evidence.row == row) { 0 } else { 1 }
+
+  finding = @round.experiment(row)
+  if finding is :new(_) { @current.score += 1 }
+  finding
+}
+
+pub fn Game.propose(edit self, theory: Rule) -> Verdict {
+  require @round.status is :open
+
+  claim @total_score()
+    == (old self).total_score() + if result is :counterexample(_) { 2 } else { 0 }
+
+  verdict = @round.propose(theory)
+  if verdict is :counterexample(_) { @current.score += counterexample_cost }
+  verdict
+}
+
+pub fn Game.give_up(edit self) {
+  require @round.status is :open
+
+  claim @total_score() == (old self).total_score() + 5
+
+  @round.give_up()
+  @current.score += giving_up_cost
+}
+
+// Moves up a level after a win. After giving up, it deals the same level again.
+pub fn Game.start_next_round(edit self) {
+  require @round.status is not :open, not @is_complete()
+
+  claim @total_score() == (old self).total_score()
+
+  if @round.status is :won and @current.level.next() is some(level) {
+    @earlier.push(@current)
+    @current = LevelScore { level, score: 0 }
+  }
+
+  @round = new_round(@current.level, edit @rng)
+}
+
+fn new_round(level: Level, edit rng: Rng) -> Round {
+  puzzle = level.deal(edit rng)
+  Round.new(puzzle.secret, [puzzle.passing, puzzle.failing])
+}

@@ -1,0 +1,46 @@
+import ./helpers { peek, row_of }
+
+fn stars(level: Level, score: Size) -> Size { LevelScore { level, score }.stars() }
+
+test stars {
+  :places, 0  => 3
+  :places, 5  => 3
+  :places, 6  => 2
+  :places, 10 => 2
+  :places, 11 => 1
+}
+
+test "a round opens with one row that passes and one that fails" (level: Level, seed: u64) {
+  expect Game.new(level, seed).round.bench.map(evidence => evidence.passes) == [true, false]
+}
+
+test "a seed decides the secrets" {
+  expect peek(Game.new(:tangle, 7)) == peek(Game.new(:tangle, 7))
+  expect peek(Game.new(:tangle, 7)) != peek(Game.new(:tangle, 8))
+}
+
+test "winning every level completes the game, and the scores add up" {
+  var game = Game.new(:roll_call, 1)
+  for level in Level.all {
+    if level != :roll_call { game.start_next_round() }
+    expect game.current == LevelScore { level, score: 0 }
+    _ = game.experiment(row_of("rc"))
+    _ = game.experiment(row_of("rc"))
+    expect not game.is_complete()
+    expect game.propose(peek(game)) == :win
+  }
+
+  expect game.is_complete() and game.total_score() == 10 and game.earlier.size == 9
+}
+
+test "giving up deals the same level again, and the score stays" {
+  var game = Game.new(:seesaw, 1)
+  first_secret = peek(game)
+  _ = game.experiment(row_of("rc"))
+  game.give_up()
+  expect not game.is_complete()
+
+  game.start_next_round()
+  expect game.current == LevelScore { level: :seesaw, score: 6 } and game.earlier.is_empty()
+  expect game.round.bench.size == 2 and peek(game) != first_secret
+}
