@@ -1,0 +1,145 @@
+// The theory that the player is putting together. Every blank always holds something, so it can be
+// proposed at any time, and a wrong theory can be mended one word at a time.
+import ./menus { Choice, choices_of, filled, first_draft }
+import ./rules { Clause, Joiner, Rule }
+
+pub type Editor {
+  pub readonly left: Clause = Clause { phrase: first_draft(:count) },
+  pub readonly joiner: Joiner? = none,
+  // This is kept while there's no joiner, in case the player wants it back.
+  pub readonly right: Clause = Clause { phrase: first_draft(:at) },
+  // A position in `blanks`, or their count once the player has been through them all.
+  pub readonly cursor: Size = 0,
+}
+
+pub fn Editor.new() -> Editor { Editor {} }
+
+pub fn Editor.theory(self) -> Rule {
+  if @joiner is some(joiner) { :joined(@left, joiner, @right) } else { :single(@left) }
+}
+
+pub fn Editor.blanks(self) -> List<Choice> { blanks_of(@theory()) }
+
+fn blanks_of(rule: Rule) -> List<Choice> {
+  match rule {
+    :single(clause) => choices_of(clause) + [Choice.joiner(none)]
+    :joined(left, joiner, right) => choices_of(left) + [Choice.joiner(joiner)] + choices_of(right)
+  }
+}
+
+// Returns what's in the blank at the cursor.
+pub fn Editor.current(self) -> Choice? { @blanks().get(@cursor) }
+
+pub fn Editor.menu(self) -> List<Choice> {
+  if @current() is some(choice) { choice.menu() } else { [] }
+}
+
+pub fn Editor.is_on_right(self) -> Bool { @cursor > choices_of(@left).size }
+
+// Fills the blank at the cursor, and moves on to the next.
+pub fn Editor.pick(edit self, choice: Choice) {
+  require @menu().has(choice)
+
+  @fill(choice)
+  @cursor += 1
+}
+
+// Fills the blank with the next choice on its menu, or an earlier one if `step` is negative.
+pub fn Editor.cycle(edit self, step: Int) {
+  current = @current() else return
+  menu = current.menu()
+  at = menu.find(current) else panic("every choice is on its own menu")
+  @fill(menu[(at + step).floor_mod(menu.size)])
+}
+
+fn Editor.fill(edit self, choice: Choice) {
+  if choice is :joiner(joiner) {
+    @joiner = joiner
+  } else if @is_on_right() {
+    @right = filled(@right, choice)
+  } else {
+    @left = filled(@left, choice)
+  }
+}
+
+pub fn Editor.move_back(edit self) {
+  if @cursor > 0 { @cursor -= 1 }
+}
+
+pub fn Editor.move_on(edit self) {
+  if @current() is not none { @cursor += 1 }
+}
+
+pub fn Editor.move_to_start(edit self) { @cursor = 0 }
+
+pub fn Editor.move_to_end(edit self) { @cursor = @blanks().size }
+
+// Whatever the editor holds, the player can turn it into any rule, and so into any secret, by
+// picking from each menu in turn. The game never calls this, and it's here to be proved.
+pub fn can_be_built(rule: Rule, start: Editor) -> Bool {
+  claim result
+  claim never panics
+
+  var editor = copy start
+  editor.move_to_start()
+  is_offered = match rule {
+    :single(clause) => editor.pick_clause(clause) and editor.pick_if_offered(:joiner(none))
+    :joined(left, joiner, right) => editor.pick_clause(left)
+      and editor.pick_if_offered(:joiner(joiner))
+      and editor.pick_clause(right)
+  }
+
+  is_offered and editor.theory() == rule
+}
+
+fn Editor.pick_clause(edit self, clause: Clause) -> Bool {
+  proved require @cursor == 0 or (@joiner is not none and @cursor == choices_of(@left).size + 1)
+
+  claim result and @joiner == old @joiner
+  claim @cursor == old @cursor + choices_of(clause).size
+  claim if old @cursor == 0 { @left == clause } else { @left == old @left and @right == clause }
+
+  spec start = @cursor
+  wanted = choices_of(clause)
+  for at, choice in wanted {
+    invariant @cursor == start + at and @joiner == old @joiner
+    invariant if start == 0 {
+      agree_up_to(@left, clause, at)
+    } else {
+      @left == old @left and agree_up_to(@right, clause, at)
+    }
+
+    proof next_blank_agrees(if start == 0 { @left } else { @right }, clause, at)
+    if not @pick_if_offered(choice) { return false }
+  }
+
+  proof same_choices_same_clause(if start == 0 { @left } else { @right }, clause)
+  true
+}
+
+fn Editor.pick_if_offered(edit self, choice: Choice) -> Bool {
+  if not @menu().has(choice) { return false }
+  @pick(choice)
+  true
+}
+
+// The two clauses have the same choices in their first `count` blanks.
+spec fn agree_up_to(a: Clause, b: Clause, count: Int) -> Bool {
+  count <= choices_of(a).size
+    and count <= choices_of(b).size
+    and every at in 0..count { choices_of(a)[at] == choices_of(b)[at] }
+}
+
+proof fn next_blank_agrees(draft: Clause, wanted: Clause, at: Size) {
+  require agree_up_to(draft, wanted, at), at < choices_of(wanted).size
+
+  claim at < choices_of(draft).size and choices_of(draft)[at].has_same_blank(choices_of(wanted)[at])
+  claim choices_of(wanted)[at] is not :joiner(_)
+  claim agree_up_to(filled(draft, choices_of(wanted)[at]), wanted, at + 1)
+}
+
+proof fn same_choices_same_clause(draft: Clause, wanted: Clause) {
+  require agree_up_to(draft, wanted, choices_of(wanted).size)
+
+  claim draft == wanted
+}
