@@ -1,0 +1,43 @@
+import ./helpers { any_piece, blue, circle, opposite_of, red, rule_of, square }
+import ./menus { filled }
+
+test sentence {
+  rule_of(:count(:at_least, 2, red))                       => "the row has at least 2 red pieces"
+  opposite_of(:count(:exactly, 1, circle))                 => "the row doesn't have exactly 1 circle"
+  rule_of(:count(:at_most, 3, any_piece))                  => "the row has at most 3 pieces"
+  rule_of(:at(:second_to_last, blue))                      => "the second-to-last piece is blue"
+  opposite_of(:at(:first, square))                         => "the first piece isn't a square"
+  rule_of(:all(Kind { color: :yellow, shape: :triangle })) => "every piece is a yellow triangle"
+  opposite_of(:all(red))                                   => "not every piece is red"
+  rule_of(:order(red, :right_before, circle))              => "some red piece is right before a circle"
+  opposite_of(:order(square, :next_to, blue))              => "no square is next to a blue piece"
+  rule_of(:alike(:ends, :color))                           => "the row has first and last pieces of the same color"
+  opposite_of(:alike(:neighbors, :shape))                  => "the row doesn't have two neighbors of the same shape"
+  rule_of(:variety(:exactly, 1, :color))                   => "the row has exactly 1 color"
+  rule_of(:variety(:at_least, 2, :shape))                  => "the row has at least 2 different shapes"
+  rule_of(:more(red, square))                              => "the row has more red pieces than squares"
+  rule_of(:even(blue))                                     => "the row has an even number of blue pieces"
+  opposite_of(:even(circle))                               => "the row has an odd number of circles"
+}
+
+test "two clauses are read with their joiner between them" {
+  left = Clause { phrase: :all(red) }
+  right = Clause { phrase: :at(:last, circle) }
+  expect sentence(:joined(left, :both, right))
+    == "every piece is red and the last piece is a circle"
+  expect sentence(:joined(left, :either, right))
+    == "every piece is red or the last piece is a circle"
+  expect sentence(:joined(left, :just_one, right))
+    == "every piece is red or (but not both) the last piece is a circle"
+}
+
+test "every blank is in the sentence, and no two choices for it read the same" (clause: Clause) {
+  choices = choices_of(clause)
+  expect words_of(clause).filter_map(words => words.blank)
+    == List.filled_by(choices.size - 1, at => at + 1)
+  for choice in choices {
+    menu = choice.menu()
+    expect Set.of(menu.map(other => label(other, clause.phrase))).size == menu.size
+    expect Set.of(menu.map(other => clause_text(filled(clause, other)))).size == menu.size
+  }
+}
