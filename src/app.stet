@@ -1,16 +1,22 @@
 // The state of the workbench, and what the player can do to it. It knows nothing about the screen.
+import ./editor { Editor }
 import ./game { Game }
 import ./levels { Level }
 import ./pieces { Piece, Row, longest_row }
-import ./round { Finding }
+import ./round { Finding, Verdict }
 
 // The game's answer to the last thing that the player did.
-pub type Notice = opening | row_is_empty | row_is_full | finding(Finding)
+pub type Notice = opening | row_is_empty | row_is_full | finding(Finding) | verdict(Verdict)
+
+// The two jobs that the player switches between.
+pub type Desk = experiment | theory
 
 pub type App {
   pub readonly game: Game,
   // The row that's being built.
   pub readonly draft: List<Piece> = [],
+  pub editor: Editor = Editor.new(),
+  pub readonly desk: Desk = :experiment,
   pub readonly notice: Notice = :opening,
 }
 
@@ -20,8 +26,13 @@ pub fn App.new(level: Level, seed: u64) -> App { App { game: Game.new(level, see
 pub fn App.marked(self) -> Size? {
   match @notice {
     :finding(:new(at)) | :finding(:known(at)) => at
-    :opening | :row_is_empty | :row_is_full => none
+    :verdict(:refuted_by(at)) | :verdict(:counterexample(at)) => at
+    :opening | :row_is_empty | :row_is_full | :verdict(:win) => none
   }
+}
+
+pub fn App.switch_desk(edit self) {
+  @desk = if @desk is :experiment { :theory } else { :experiment }
 }
 
 pub fn App.add_piece(edit self, piece: Piece) {
@@ -38,4 +49,15 @@ pub fn App.test_draft(edit self) {
 
   @notice = :finding(@game.experiment(row))
   @draft.clear()
+}
+
+// A wrong theory stays in the editor, ready to be mended from its start.
+pub fn App.propose(edit self) {
+  @notice = :verdict(@game.propose(@editor.theory()))
+  @editor.move_to_start()
+}
+
+pub fn App.start_next_round(edit self) {
+  @game.start_next_round()
+  self = App { game: @game }
 }

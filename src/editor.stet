@@ -34,7 +34,12 @@ pub fn Editor.menu(self) -> List<Choice> {
   if @current() is some(choice) { choice.menu() } else { [] }
 }
 
-pub fn Editor.is_on_right(self) -> Bool { @cursor > choices_of(@left).size }
+// Returns the clause that the cursor is in, or has just left.
+pub fn Editor.clause(self) -> Clause {
+  if @is_on_right() { @right } else { @left }
+}
+
+fn Editor.is_on_right(self) -> Bool { @joiner is not none and @cursor > choices_of(@left).size }
 
 // Fills the blank at the cursor, and moves on to the next.
 pub fn Editor.pick(edit self, choice: Choice) {

@@ -1,7 +1,7 @@
 // The panel where a row is built, and its keys.
 import extra/term_ui as ui
 import ./app { App }
-import ./paint { accent, draw_large, large_width, run, small_piece }
+import ./paint { accent, draw_large, large_width, piece_key, run, small_piece }
 import ./pieces { Shape, all_pieces, longest_row }
 
 pub const help = [("1-9", "add"), ("Bksp", "remove"), ("Enter", "test")]
@@ -24,8 +24,8 @@ pub fn show(edit app: App, height: Size) {
     }),
   )
 
-  for at, piece in all_pieces {
-    if ui.is_pressed(:char(Char(u8('1' + at)))) { app.add_piece(piece) }
+  for piece in all_pieces {
+    if ui.is_pressed(:char(piece_key(piece))) { app.add_piece(piece) }
   }
 
   if ui.is_pressed(:backspace) { app.remove_piece() }
@@ -33,17 +33,10 @@ pub fn show(edit app: App, height: Size) {
 }
 
 fn keypad() {
-  across = Shape.all.size
-  ui.column(
-    width: :fit,
-    gap: 1,
-    () => for first in 0..all_pieces.size by across {
-      ui.row(
-        gap: 3,
-        () => for at in first..first + across {
-          ui.styled_text([run("{at + 1} ", accent), small_piece(all_pieces[at])], wraps: false)
-        },
-      )
-    },
-  )
+  ui.column(width: :fit, gap: 1, () => {
+    for pieces in all_pieces.chunks(Shape.all.size) {
+      keys = pieces.flat_map(piece => [run("   {piece_key(piece)} ", accent), small_piece(piece)])
+      ui.styled_text(keys, wraps: false)
+    }
+  })
 }

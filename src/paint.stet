@@ -1,7 +1,7 @@
 // How pieces and text look. A piece always carries its color's initial or name, so nothing depends
 // on telling colors apart.
 import extra/tui { Frame, Run, Style }
-import ./pieces { Color, Piece, Shape }
+import ./pieces { Color, Piece, Shape, all_pieces }
 
 pub const muted = Style { dim: true }
 pub const strong = Style { bold: true }
@@ -37,6 +37,12 @@ pub fn small_piece(piece: Piece) -> Run {
 // Each piece is followed by a space.
 pub fn small_row(row: [Piece]) -> List<Run> {
   row.flat_map(piece => [small_piece(piece), run(" ")])
+}
+
+pub fn digit_key(digit: Int) -> Char { Char(u8('0' + digit)) }
+
+pub fn piece_key(piece: Piece) -> Char {
+  digit_key(1 + (all_pieces.find(piece) else panic("all_pieces has every piece")))
 }
 
 pub const large_width = 8

@@ -5,11 +5,13 @@ import extra/tui { Run }
 import ./app { App }
 import ./bench_view
 import ./experiment_view
-import ./game { Game }
+import ./game { Game, counterexample_cost }
 import ./levels { Level }
+import ./outcome_view
 import ./paint { accent, muted, run, small_row, strong }
 import ./pieces { longest_row }
 import ./round { Evidence }
+import ./theory_view
 
 // Every panel under the bench has this height, so the evidence never moves.
 const panel_height = 10
@@ -18,9 +20,29 @@ pub fn show(edit app: App) {
   header(app.game)
   bench_view.show(app)
   ui.column(padding: (1, 0), () => ui.styled_text(notice(app)))
-  experiment_view.show(edit app, panel_height)
-  key_help(experiment_view.help + [("q", "quit")])
+  if app.game.round.revealed_secret() is some(secret) {
+    outcome_view.show(edit app, secret, panel_height)
+    key_help([("q", "quit")])
+  } else {
+    show_desk(edit app)
+  }
+
   if ui.is_pressed(:char('q')) { ui.quit() }
+}
+
+fn show_desk(edit app: App) {
+  match app.desk {
+    :experiment => {
+      experiment_view.show(edit app, panel_height)
+      key_help(experiment_view.help + [("Tab", "theory"), ("q", "quit")])
+    }
+    :theory => {
+      theory_view.show(edit app)
+      key_help(theory_view.help + [("Tab", "experiment"), ("q", "quit")])
+    }
+  }
+
+  if ui.is_pressed(:tab) { app.switch_desk() }
 }
 
 fn header(game: Game) {
@@ -53,11 +75,23 @@ fn notice(app: App) -> List<Run> {
     :finding(:new(at)) => outcome(bench[at]) + [run(".")]
     :finding(:known(at)) =>
       [run("That's row {at + 1}, so it's free: ")] + outcome(bench[at]) + [run(".")]
+    :verdict(:win) => [run("Your theory sorts every possible row as the secret does.", strong)]
+    :verdict(:refuted_by(at)) => [run("Look at row {at + 1}: ", strong)] + refutation(bench[at])
+    :verdict(:counterexample(at)) =>
+      [run("Counterexample (+{counterexample_cost}): ", strong)] + refutation(bench[at])
   }
 }
 
+fn refutation(evidence: Evidence) -> List<Run> {
+  outcome(evidence) + [run(", but your theory says it {verb(not evidence.passes)}.")]
+}
+
+fn verb(passes: Bool) -> Str {
+  if passes { "passes" } else { "fails" }
+}
+
 fn outcome(evidence: Evidence) -> List<Run> {
-  small_row(evidence.row) + [run(if evidence.passes { "passes" } else { "fails" }, strong)]
+  small_row(evidence.row) + [run(verb(evidence.passes), strong)]
 }
 
 fn key_help(keys: [(Str, Str)]) {

@@ -1,7 +1,17 @@
 // These tests type at the view, with no terminal, and read its screen.
+import ./menus { Choice, choices_of }
+import ./rules { Clause, Rule }
+import ./wording
 
 const enter = "\r"
 const backspace = "\x7f"
+const tab = "\t"
+const up = "\x1b[A"
+const down = "\x1b[B"
+const right = "\x1b[C"
+const left = "\x1b[D"
+const home = "\x1b[H"
+const end = "\x1b[F"
 
 type Player { app: App, session: ui.Session }
 
@@ -20,7 +30,9 @@ fn Player.press(edit self, keys: Str) -> Text {
 fn column(screen: Str, passes: Bool) -> List<Text> {
   halves = screen.lines().filter(line => line.contains("││")).map(line => line.cut_text("││"))
   halves
-    .map(((left, right)) => Text(if passes { left } else { right else panic("it has a divider") }))
+    .map(
+      ((first, second)) => Text(if passes { first } else { second else panic("it has a divider") })
+    )
     .map(half => half.replace("│", "").words().list().join(" "))
     .filter(line => not line.is_empty())
 }
@@ -70,4 +82,78 @@ test "a row has one to five pieces" {
   expect player.press("{backspace}{enter}").contains("Add some pieces first")
   expect player.press("123456").contains("A row has at most 5 pieces.")
   expect player.press("{backspace}{enter}").contains("R● R▲ R■ B● passes.")
+}
+
+// Returns the keys that build this rule, from the first blank on.
+fn keys_for(rule: Rule) -> Text {
+  choices = match rule {
+    :single(clause) => choices_of(clause) + [Choice.joiner(none)]
+    :joined(first, joiner, second) =>
+      choices_of(first) + [Choice.joiner(joiner)] + choices_of(second)
+  }
+
+  keys = choices.map(choice => {
+    "{theory_view.key_for(choice, choice.menu().find(choice) else panic("it's on its menu"))}"
+  })
+
+  keys.join("")
+}
+
+test "any rule can be typed with the menus' keys" (rule: Rule) {
+  var player = Player.new()
+  _ = player.press("{tab}{keys_for(rule)}")
+  expect player.app.editor.theory() == rule and player.app.editor.current() is none
+}
+
+test "every menu shows all of its choices, each with a key of its own" (clause: Clause) {
+  var player = Player.new(size: (each(80, 60), 24))
+  _ = player.press("{tab}{keys_for(:single(clause))}{home}")
+  while player.app.editor.current() is not none {
+    screen = player.press("")
+    menu = player.app.editor.menu()
+    var keys = Set<Char>()
+    for at, choice in menu {
+      key = theory_view.key_for(choice, at)
+      expect screen.contains("{key} {wording.label(choice, clause.phrase)}")
+      keys.add(key)
+    }
+
+    expect keys.size == menu.size
+    _ = player.press(right)
+  }
+}
+
+test "the arrows change one word of a theory" {
+  var player = Player.new()
+  expect player.press(tab).contains("the row has at least 1 red piece")
+  expect player.press("{end}{left}{left}{left}{down}").contains("has at least 2 red pieces")
+  expect player.press("{backspace}{up}").contains("has at most 2 red pieces")
+}
+
+test "a theory that the bench refutes gets a pointer, for free" {
+  var player = Player.new()
+  screen = player.press("{tab}211rp")
+  expect screen.contains("Look at row 1: B▲ B▲ passes, but your theory says it fails.")
+  expect column(screen, true) == ["→1 B▲ B▲ given"] and screen.contains("Score 0")
+}
+
+test "a theory that fits the bench gets a counterexample, once Enter has passed every blank" {
+  var player = Player.new()
+  expect player.press("{tab}211b{enter}").contains("Press Enter to propose this theory.")
+  screen = player.press(enter)
+  expect screen.contains("Counterexample (+2): B● fails, but your theory says it passes.")
+  expect column(screen, false) == ["2 R▲ R● B● Y▲ given", "→3 B● counterexample"]
+  expect screen.contains("Score 2") and screen.contains("the first piece is blue")
+}
+
+test "the secret in other words wins, and n starts the next level afresh" {
+  var player = Player.new()
+  screen = player.press("1{enter}2{tab}221t2221a{enter}{enter}")
+  expect screen.contains("a row passes when the second piece is a triangle.")
+  expect screen.contains("In your words: the second piece is a triangle and the second piece is")
+  expect screen.contains("★ ★ ★   Score 1, 4 under par")
+
+  next = player.press("n")
+  expect next.contains("Level 3/10") and next.contains("Score 0   Par 7   Total 1")
+  expect player.app.desk is :experiment and player.app.draft.is_empty()
 }
