@@ -6,10 +6,18 @@ import ./pieces { Piece, Row, longest_row }
 import ./round { Finding, Verdict }
 
 // The game's answer to the last thing that the player did.
-pub type Notice = opening | row_is_empty | row_is_full | finding(Finding) | verdict(Verdict)
+pub type Notice =
+  | opening
+  | row_is_empty
+  | row_is_full
+  | finding(Finding)
+  | verdict(Verdict)
+  | gave_up
 
 // The two jobs that the player switches between.
 pub type Desk = experiment | theory
+
+pub type Dialog = help | give_up | quit
 
 pub type App {
   pub readonly game: Game,
@@ -18,6 +26,7 @@ pub type App {
   pub editor: Editor = Editor.new(),
   pub readonly desk: Desk = :experiment,
   pub readonly notice: Notice = :opening,
+  pub dialog: Dialog? = none,
 }
 
 pub fn App.new(level: Level, seed: u64) -> App { App { game: Game.new(level, seed) } }
@@ -27,7 +36,7 @@ pub fn App.marked(self) -> Size? {
   match @notice {
     :finding(:new(at)) | :finding(:known(at)) => at
     :verdict(:refuted_by(at)) | :verdict(:counterexample(at)) => at
-    :opening | :row_is_empty | :row_is_full | :verdict(:win) => none
+    :opening | :row_is_empty | :row_is_full | :verdict(:win) | :gave_up => none
   }
 }
 
@@ -55,6 +64,11 @@ pub fn App.test_draft(edit self) {
 pub fn App.propose(edit self) {
   @notice = :verdict(@game.propose(@editor.theory()))
   @editor.move_to_start()
+}
+
+pub fn App.give_up(edit self) {
+  @game.give_up()
+  @notice = :gave_up
 }
 
 pub fn App.start_next_round(edit self) {

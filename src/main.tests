@@ -14,7 +14,7 @@ test "q quits, and the terminal is put back" {
   // If the q were lost, the program would rightly keep running.
   run_as_written()
   Stdin.after(1s, "244\r")
-  Stdin.after(2s, "q")
+  Stdin.after(2s, "qy")
   expect main() == 0 and Terminal.mode is :normal
   expect Stdout.out.contains("Roll Call")
 }
@@ -40,7 +40,7 @@ test "it says so if there's no terminal" {
 test "--level chooses where to start" {
   run_as_written()
   Env.arguments = ["--level", "10", "--seed", "3"]
-  Stdin.after(1s, "q")
+  Stdin.after(1s, "qy")
   expect main() == 0 and Stdout.out.contains("The Seesaw")
 }
 

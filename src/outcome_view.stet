@@ -9,21 +9,27 @@ import ./wording
 
 pub fn show(edit app: App, secret: Rule, height: Size) {
   game = app.game
-  ui.panel("Solved!", height: :fixed(height), padding: (1, 0), border_style: accent, () => {
+  is_won = game.round.status is :won
+  title = if is_won { "Solved!" } else { "Revealed" }
+  ui.panel(title, height: :fixed(height), padding: (1, 0), border_style: accent, () => {
     ui.styled_text([
       run("The secret: a row passes when "),
       run("{wording.sentence(secret)}.", strong),
     ])
     theory = app.editor.theory()
-    if theory != secret {
+    if is_won and theory != secret {
       ui.text("In your words: {wording.sentence(theory)}.", style: muted)
     }
 
     ui.spacer()
-    ui.styled_text([stars(game.current), run("  {against_par(game.current)}")], align: :center)
+    if is_won {
+      ui.styled_text([stars(game.current), run("  {against_par(game.current)}")], align: :center)
+    }
+
     ui.spacer()
     if not game.is_complete() {
-      ui.styled_text([run("Press "), run("n", accent), run(" for the next level.")], align: :center)
+      next = if is_won { "the next level" } else { "a new secret" }
+      ui.styled_text([run("Press "), run("n", accent), run(" for {next}.")], align: :center)
     }
   })
 

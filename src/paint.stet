@@ -1,5 +1,6 @@
 // How pieces and text look. A piece always carries its color's initial or name, so nothing depends
 // on telling colors apart.
+import extra/term_ui as ui
 import extra/tui { Frame, Run, Style }
 import ./pieces { Color, Piece, Shape, all_pieces }
 
@@ -68,4 +69,11 @@ pub fn draw_large(edit frame: Frame, column: Int, row: Int, slot: Piece?) {
 
   name = piece.color.name
   frame.put(column + (large_width - name.size) / 2, row + lines.size, name, style)
+}
+
+pub fn key_help(keys: [(Str, Str)]) {
+  ui.styled_text(keys.flat_map(((key, action)) => [
+    run(" {key}", accent),
+    run(" {action} ", muted),
+  ]))
 }

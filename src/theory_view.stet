@@ -10,7 +10,7 @@ import ./pieces { Piece }
 import ./rules { Clause, Kind }
 import ./wording
 
-pub const help = [("←→", "word"), ("↑↓", "change"), ("Enter", "next"), ("p", "propose")]
+pub const help = [("←→", "word"), ("↑↓", "change"), ("p", "propose")]
 
 // The rows of a menu that has room for all of its columns.
 const menu_rows = 4

@@ -4,11 +4,12 @@ import extra/term_ui as ui
 import extra/tui { Run }
 import ./app { App }
 import ./bench_view
+import ./dialogs
 import ./experiment_view
-import ./game { Game, counterexample_cost }
+import ./game { Game, counterexample_cost, giving_up_cost }
 import ./levels { Level }
 import ./outcome_view
-import ./paint { accent, muted, run, small_row, strong }
+import ./paint { accent, key_help, muted, run, small_row, strong }
 import ./pieces { longest_row }
 import ./round { Evidence }
 import ./theory_view
@@ -16,33 +17,41 @@ import ./theory_view
 // Every panel under the bench has this height, so the evidence never moves.
 const panel_height = 10
 
+const round_help = [("g", "give up"), ("?", "help"), ("q", "quit")]
+
 pub fn show(edit app: App) {
   header(app.game)
   bench_view.show(app)
   ui.column(padding: (1, 0), () => ui.styled_text(notice(app)))
   if app.game.round.revealed_secret() is some(secret) {
     outcome_view.show(edit app, secret, panel_height)
-    key_help([("q", "quit")])
+    key_help([("?", "help"), ("q", "quit")])
   } else {
     show_desk(edit app)
   }
 
-  if ui.is_pressed(:char('q')) { ui.quit() }
+  if ui.is_pressed(:char('?')) { app.dialog = :help }
+  if ui.is_pressed(:char('q')) {
+    if app.game.is_complete() { ui.quit() } else { app.dialog = :quit }
+  }
+
+  if app.dialog is some(dialog) { dialogs.show(edit app, dialog) }
 }
 
 fn show_desk(edit app: App) {
   match app.desk {
     :experiment => {
       experiment_view.show(edit app, panel_height)
-      key_help(experiment_view.help + [("Tab", "theory"), ("q", "quit")])
+      key_help(experiment_view.help + [("Tab", "theory")] + round_help)
     }
     :theory => {
       theory_view.show(edit app)
-      key_help(theory_view.help + [("Tab", "experiment"), ("q", "quit")])
+      key_help(theory_view.help + [("Tab", "test")] + round_help)
     }
   }
 
   if ui.is_pressed(:tab) { app.switch_desk() }
+  if ui.is_pressed(:char('g')) { app.dialog = :give_up }
 }
 
 fn header(game: Game) {
@@ -75,6 +84,7 @@ fn notice(app: App) -> List<Run> {
     :finding(:new(at)) => outcome(bench[at]) + [run(".")]
     :finding(:known(at)) =>
       [run("That's row {at + 1}, so it's free: ")] + outcome(bench[at]) + [run(".")]
+    :gave_up => [run("You gave up (+{giving_up_cost}).")]
     :verdict(:win) => [run("Your theory sorts every possible row as the secret does.", strong)]
     :verdict(:refuted_by(at)) => [run("Look at row {at + 1}: ", strong)] + refutation(bench[at])
     :verdict(:counterexample(at)) =>
@@ -92,11 +102,4 @@ fn verb(passes: Bool) -> Str {
 
 fn outcome(evidence: Evidence) -> List<Run> {
   small_row(evidence.row) + [run(verb(evidence.passes), strong)]
-}
-
-fn key_help(keys: [(Str, Str)]) {
-  ui.styled_text(keys.flat_map(((key, action)) => [
-    run(" {key}", accent),
-    run(" {action} ", muted),
-  ]))
 }

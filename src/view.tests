@@ -5,6 +5,7 @@ import ./wording
 
 const enter = "\r"
 const backspace = "\x7f"
+const escape = "\x1b"
 const tab = "\t"
 const up = "\x1b[A"
 const down = "\x1b[B"
@@ -156,4 +157,36 @@ test "the secret in other words wins, and n starts the next level afresh" {
   next = player.press("n")
   expect next.contains("Level 3/10") and next.contains("Score 0   Par 7   Total 1")
   expect player.app.desk is :experiment and player.app.draft.is_empty()
+}
+
+test "giving up asks first, shows the secret, and deals the level again" {
+  var player = Player.new()
+  expect player.press("g").contains("Give up and see the secret?")
+  expect not player.press("1{enter}n").contains("The secret:")
+
+  screen = player.press("gy")
+  expect screen.contains("The secret: a row passes when the second piece is a triangle.")
+  expect not screen.contains("★")
+  expect player.press("1{enter}gy{tab}p") == screen
+
+  next = player.press("n")
+  expect next.contains("Level 2/10") and next.contains("Score 5") and next.contains("Why does")
+}
+
+test "quitting asks first, since q is beside the keys for pieces" {
+  var player = Player.new()
+  expect player.press("q").contains("--level 2")
+  _ = player.press(escape)
+  _ = player.press("y")
+  expect not player.session.has_quit()
+  _ = player.press("qy")
+  expect player.session.has_quit()
+}
+
+test "the help fits on the screen, and closes" {
+  var player = Player.new()
+  before = player.press("")
+  screen = player.press("?")
+  expect screen.contains("A secret rule sorts rows") and screen.contains("Esc close")
+  expect player.press(escape) == before
 }
