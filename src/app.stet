@@ -26,6 +26,8 @@ pub type App {
   pub editor: Editor = Editor.new(),
   pub readonly desk: Desk = :experiment,
   pub readonly notice: Notice = :opening,
+  // This changes with every answer, even one that's repeated, so the bench can scroll to its row.
+  pub readonly answer_count: Size = 0,
   pub dialog: Dialog? = none,
 }
 
@@ -38,6 +40,11 @@ pub fn App.marked(self) -> Size? {
     :verdict(:refuted_by(at)) | :verdict(:counterexample(at)) => at
     :opening | :row_is_empty | :row_is_full | :verdict(:win) | :gave_up => none
   }
+}
+
+fn App.answer(edit self, notice: Notice) {
+  @notice = notice
+  @answer_count += 1
 }
 
 pub fn App.switch_desk(edit self) {
@@ -56,13 +63,13 @@ pub fn App.test_draft(edit self) {
     return
   }
 
-  @notice = :finding(@game.experiment(row))
+  @answer(:finding(@game.experiment(row)))
   @draft.clear()
 }
 
 // A wrong theory stays in the editor, ready to be mended from its start.
 pub fn App.propose(edit self) {
-  @notice = :verdict(@game.propose(@editor.theory()))
+  @answer(:verdict(@game.propose(@editor.theory())))
   @editor.move_to_start()
 }
 

@@ -2,12 +2,27 @@
 import extra/term_ui as ui
 import extra/tui { Run, Style }
 import ./app { App }
-import ./paint { accent, muted, run, small_row }
+import ./paint { accent, muted, run, small_piece }
 import ./pieces { longest_row }
-import ./round { Evidence }
 
 pub fn show(app: App) {
   ui.row(height: :fill, () => for passes in [true, false] { show_column(app, passes) })
+
+  // Each list would take these keys for itself, and leave none for the other.
+  ui.intercept_keys(event => {
+    direction = match event {
+      :key(:page_up, :plain) if app.dialog is none => -1
+      :key(:page_down, :plain) if app.dialog is none => 1
+      else => return false
+    }
+
+    for passes in [true, false] {
+      (first, end) = ui.visible_items(title(passes))
+      ui.scroll_by(title(passes), direction * (end - first))
+    }
+
+    true
+  })
 }
 
 table title(passes: Bool) -> Str {
@@ -16,21 +31,46 @@ table title(passes: Bool) -> Str {
 }
 
 fn show_column(app: App, passes: Bool) {
+  name = title(passes)
   bench = app.game.round.bench
   positions = List.filled_by(bench.size, at => at).filter(at => bench[at].passes == passes)
-  ui.panel(title(passes), width: :fill, height: :fill, () => {
-    ui.scroll_list(title(passes), positions.size, follows_end: true, takes_focus: false, line => {
-      at = positions[line]
-      ui.styled_text(entry(bench[at], at, app.marked() == at), wraps: false)
+  ui.panel(name, width: :fill, height: :fill, () => ui.with_size((width, height) => {
+    // A column that overflows first puts its rows side by side, and then scrolls. The space after
+    // a line's last entry is left for the scroll bar.
+    entry_width = tui.row_width(entry(app, 0))
+    per_line = if positions.size <= height { 1 } else { max(1, width / (entry_width + 1)) }
+    ui.scroll_list(name, positions.size.ceil_div(per_line), takes_focus: false, number => {
+      ui.styled_text(
+        line(app, positions[number * per_line..].first_items(per_line), per_line),
+        wraps: false,
+      )
     })
-  })
+
+    has_changed = ui.has_changed("answer {name}", "{app.answer_count} {width} {height}")
+    if has_changed and app.marked() is some(marked) and positions.find(marked) is some(place) {
+      ui.scroll_to(name, place / per_line)
+    }
+  }))
 }
 
-fn entry(evidence: Evidence, at: Size, is_marked: Bool) -> List<Run> {
-  number = "{if is_marked { "→" } else { "" }}{at + 1}".pad_start(3)
-  padding = "   ".repeat(longest_row - evidence.row.size)
-  source = if evidence.source is :experiment { "" } else { evidence.source.name }
-  [run(number, if is_marked { Style { ..accent, reverse: true } } else { muted }), run(" ")]
-    + small_row(evidence.row)
-    + [run(padding), run(source, muted)]
+fn line(app: App, positions: [Int], per_line: Int) -> List<Run> {
+  runs = positions.map(at => entry(app, at)).join([run(" ")])
+  source = app.game.round.bench[positions[0]].source
+  if per_line > 1 or source is :experiment { runs } else { runs + [run("  {source.name}", muted)] }
+}
+
+// All of a bench's entries are equally wide.
+fn entry(app: App, at: Size) -> List<Run> {
+  bench = app.game.round.bench
+  width = max(3, "{bench.size}".size + 1)
+  number = if app.marked() == at {
+    run("→{at + 1}".pad_start(width), Style { ..accent, reverse: true })
+  } else {
+    run("{at + 1}".pad_start(width), muted)
+  }
+
+  row = bench[at].row
+  [number]
+    + row.flat_map(piece => [run(" "), small_piece(piece)])
+    + [run("   ".repeat(longest_row - row.size))]
 }

@@ -42,6 +42,7 @@ fn show_help(edit app: App) {
     ui.text(
       "A low score is a good one. An experiment adds 1, a new counterexample adds {counterexample_cost}, and giving up adds {giving_up_cost}. A row that's on the bench already is free. Finish within par for three stars, or twice par for two."
     )
+    ui.text("Page Up and Page Down scroll a full bench.")
     ui.styled_text([
       run("The letter is the color: "),
       small_piece(Piece { color: :red, shape: :circle }),

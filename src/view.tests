@@ -12,6 +12,8 @@ const down = "\x1b[B"
 const right = "\x1b[C"
 const left = "\x1b[D"
 const home = "\x1b[H"
+const page_up = "\x1b[5~"
+const page_down = "\x1b[6~"
 const end = "\x1b[F"
 
 type Player { app: App, session: ui.Session }
@@ -189,4 +191,39 @@ test "the help fits on the screen, and closes" {
   screen = player.press("?")
   expect screen.contains("A secret rule sorts rows") and screen.contains("Esc close")
   expect player.press(escape) == before
+}
+
+// Tests different rows of five pieces, of which a third pass.
+fn Player.fill_bench(edit self, count: Size) -> Text {
+  var keys = ""
+  for n in 0..count { keys.add("{n / 9 % 9 + 1}{n % 9 + 1}{n / 81 + 1}11{enter}") }
+  @press(keys)
+}
+
+test "a column that overflows puts its rows side by side" {
+  var player = Player.new()
+  screen = player.fill_bench(21)
+  expect column(screen, false).size == 8
+  expect column(screen, false)[0] == "2 R▲ R● B● Y▲ 3 R● R● R● R● R●"
+  expect column(screen, true)[0] == "1 B▲ B▲ given"
+}
+
+test "a full bench scrolls to each new row, and to the row that a pointer names" {
+  var player = Player.new()
+  count = each(60, 120)
+  expect player.fill_bench(count).contains("→{count + 2} ")
+  expect player.press("{tab}211rp").contains("→1 B▲ B▲")
+  expect not player.press(page_down).contains("→1 B▲ B▲")
+  expect player.press("p").contains("→1 B▲ B▲")
+}
+
+test "Page Up and Page Down reach every row of both columns" {
+  var player = Player.new()
+  _ = player.fill_bench(60)
+  var seen = player.press(page_up.repeat(9))
+  for _ in 0..9 { seen.add(player.press(page_down)) }
+  for at, evidence in player.app.game.round.bench {
+    row = small_row(evidence.row).map(part => part.text).join("").trim()
+    expect column(seen, evidence.passes).any(line => line.contains("{at + 1} {row}"))
+  }
 }
