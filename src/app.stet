@@ -23,6 +23,8 @@ pub type App {
   pub readonly game: Game,
   // The row that's being built.
   pub readonly draft: List<Piece> = [],
+  // The position on the bench that the draft was last copied from.
+  recalled: Size? = none,
   pub editor: Editor = Editor.new(),
   pub readonly desk: Desk = :experiment,
   pub readonly notice: Notice = :opening,
@@ -57,6 +59,19 @@ pub fn App.add_piece(edit self, piece: Piece) {
 
 pub fn App.remove_piece(edit self) { _ = @draft.pop() }
 
+pub fn App.reverse_draft(edit self) { @draft.reverse() }
+
+// Steps through the bench as through a shell's history, so that a row can be varied. One step past
+// the newest row is an empty draft.
+pub fn App.recall(edit self, step: Int) {
+  bench = @game.round.bench
+  at = (@recalled else bench.size) + step
+  if at < 0 or at > bench.size { return }
+
+  @recalled = if at < bench.size { at } else { none }
+  @draft = if at < bench.size { bench[at].row } else { [] }
+}
+
 pub fn App.test_draft(edit self) {
   row = Row.of(@draft) else {
     @notice = :row_is_empty
@@ -65,6 +80,7 @@ pub fn App.test_draft(edit self) {
 
   @answer(:finding(@game.experiment(row)))
   @draft.clear()
+  @recalled = none
 }
 
 // A wrong theory stays in the editor, ready to be mended from its start.

@@ -1,19 +1,16 @@
 // The panel where a row is built, and its keys.
 import extra/term_ui as ui
 import ./app { App }
-import ./paint { accent, draw_large, large_width, piece_key, run, small_piece }
+import ./paint { accent, draw_large, key_help, large_width, piece_key, run, small_piece }
 import ./pieces { Shape, all_pieces, longest_row }
 
-pub const help = [("1-9", "add"), ("Bksp", "remove"), ("Enter", "test")]
+pub const help = [("1-9", "add"), ("Enter", "test")]
 
 const slot_width = large_width + 2
 
 pub fn show(edit app: App, height: Size) {
-  ui.panel(
-    "Experiment",
-    height: :fixed(height),
-    padding: (2, 1),
-    () => ui.row(height: :fill, () => {
+  ui.panel("Experiment", height: :fixed(height), padding: (1, 0), () => {
+    ui.row(height: :fill, padding: (1, 1), () => {
       ui.canvas(
         (edit frame) => for slot in 0..longest_row {
           draw_large(edit frame, slot * slot_width, 0, app.draft.get(slot))
@@ -21,14 +18,19 @@ pub fn show(edit app: App, height: Size) {
       )
 
       keypad()
-    }),
-  )
+    })
+
+    key_help([("Backspace", "remove"), ("r", "reverse"), ("↑↓", "copy a row from the bench")])
+  })
 
   for piece in all_pieces {
     if ui.is_pressed(:char(piece_key(piece))) { app.add_piece(piece) }
   }
 
   if ui.is_pressed(:backspace) { app.remove_piece() }
+  if ui.is_pressed(:char('r')) { app.reverse_draft() }
+  if ui.is_pressed(:up) { app.recall(-1) }
+  if ui.is_pressed(:down) { app.recall(1) }
   if ui.is_pressed(:enter) { app.test_draft() }
 }
 

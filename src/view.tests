@@ -227,3 +227,11 @@ test "Page Up and Page Down reach every row of both columns" {
     expect column(seen, evidence.passes).any(line => line.contains("{at + 1} {row}"))
   }
 }
+
+test "a row can be copied from the bench, and reversed or varied" {
+  var player = Player.new()
+  expect player.press("{up}r{enter}").contains(" Y▲ B● R● R▲ fails.")
+  expect player.press("{up.repeat(9)}1{enter}").contains(" B▲ B▲ R● passes.")
+  expect player.press("{up}{up}{down}{enter}").contains("That's row 4")
+  expect player.press("{up}{down}{down}{enter}").contains("Add some pieces first")
+}
