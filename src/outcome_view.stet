@@ -1,8 +1,8 @@
-// The panel that ends a round, and shows its secret.
+// The panel that ends a round and shows its secret, and the scorecard that ends the game.
 import extra/term_ui as ui
 import extra/tui { Run }
 import ./app { App }
-import ./game { LevelScore }
+import ./game { Game, LevelScore }
 import ./paint { accent, color_style, muted, run, strong }
 import ./rules { Rule }
 import ./wording
@@ -23,7 +23,10 @@ pub fn show(edit app: App, secret: Rule, height: Size) {
 
     ui.spacer()
     if is_won {
-      ui.styled_text([stars(game.current), run("  {against_par(game.current)}")], align: :center)
+      ui.styled_text(
+        [stars(game.current), run("  {against_par(game.current.score, game.current.level.par)}")],
+        align: :center,
+      )
     }
 
     ui.spacer()
@@ -37,12 +40,41 @@ pub fn show(edit app: App, secret: Rule, height: Size) {
   if not game.is_complete() and ui.is_pressed(:char('n')) { app.start_next_round() }
 }
 
-fn stars(result: LevelScore) -> Run {
-  run("★ ".repeat(result.stars()) + "☆ ".repeat(3 - result.stars()), color_style(:yellow))
+pub fn show_scorecard(game: Game) {
+  results = game.earlier + [game.current]
+  ui.panel("Scorecard", height: :fill, padding: (1, 0), () => {
+    ui.spacer()
+    ui.row(
+      gap: 2,
+      () => for half in results.chunks(results.size.ceil_div(2)) {
+        ui.column(width: :fill, () => for result in half { scorecard_line(result) })
+      },
+    )
+
+    ui.spacer()
+    par = results.sum(result => result.level.par)
+    ui.label(
+      "That was the last level. {against_par(game.total_score(), par)}.",
+      style: accent,
+      align: :center,
+    )
+  })
 }
 
-fn against_par(result: LevelScore) -> Text {
-  over = result.score - result.level.par
+fn scorecard_line(result: LevelScore) {
+  name = "{"{result.level.number()}".pad_start(2)} {result.level.title}".pad_end(20)
+  score = "{result.score}".pad_start(3)
+  par = " par {result.level.par}".pad_end(9)
+  ui.styled_text([run(name), run(score, strong), run(par, muted), stars(result)], wraps: false)
+}
+
+fn stars(result: LevelScore) -> Run {
+  marks = "★ ".repeat(result.stars()) + "☆ ".repeat(3 - result.stars())
+  run(marks.trim(), color_style(:yellow))
+}
+
+fn against_par(score: Int, par: Int) -> Text {
+  over = score - par
   standing = if over == 0 { "right on" } else if over < 0 { "{-over} under" } else { "{over} over" }
-  "Score {result.score}, {standing} par"
+  "Score {score}, {standing} par"
 }

@@ -21,7 +21,7 @@ const round_help = [("g", "give up"), ("?", "help"), ("q", "quit")]
 
 pub fn show(edit app: App) {
   header(app.game)
-  bench_view.show(app)
+  if app.game.is_complete() { outcome_view.show_scorecard(app.game) } else { bench_view.show(app) }
   ui.column(padding: (1, 0), () => ui.styled_text(notice(app)))
   if app.game.round.revealed_secret() is some(secret) {
     outcome_view.show(edit app, secret, panel_height)

@@ -1,4 +1,5 @@
 // These tests type at the view, with no terminal, and read its screen.
+import ./helpers { peek }
 import ./menus { Choice, choices_of }
 import ./rules { Clause, Rule }
 import ./wording
@@ -154,7 +155,7 @@ test "the secret in other words wins, and n starts the next level afresh" {
   screen = player.press("1{enter}2{tab}221t2221a{enter}{enter}")
   expect screen.contains("a row passes when the second piece is a triangle.")
   expect screen.contains("In your words: the second piece is a triangle and the second piece is")
-  expect screen.contains("★ ★ ★   Score 1, 4 under par")
+  expect screen.contains("★ ★ ★  Score 1, 4 under par")
 
   next = player.press("n")
   expect next.contains("Level 3/10") and next.contains("Score 0   Par 7   Total 1")
@@ -234,4 +235,30 @@ test "a row can be copied from the bench, and reversed or varied" {
   expect player.press("{up.repeat(9)}1{enter}").contains(" B▲ B▲ R● passes.")
   expect player.press("{up}{up}{down}{enter}").contains("That's row 4")
   expect player.press("{up}{down}{down}{enter}").contains("Add some pieces first")
+}
+
+test "every level can be won with the menus' keys, and the scorecard adds them up" (seed: u16) {
+  var player = Player { app: App.new(:roll_call, seed), session: ui.Session.new((80, 24)) }
+  for _ in Level.all {
+    _ = player.press("n1{enter}")
+    expect player.press("{tab}{keys_for(peek(player.app.game))}{enter}").contains("Solved!")
+  }
+
+  screen = player.press("n")
+  expect Level.all.all(level => screen.contains("{level.number()} {level.title}"))
+  expect screen.contains("That was the last level. Score 10, 103 under par.")
+  _ = player.press("q")
+  expect player.session.has_quit()
+}
+
+test "no keys upset the game, on a screen of any size" (choices: List<u8>, columns: u8, rows: u8) {
+  var player = Player.new(size: (Int(columns), Int(rows)))
+  _ = player.press("")
+  for choice in choices {
+    events = player.session.active_events()
+    player.session.send_event(events[choice % events.size])
+    _ = player.press("")
+    expect player.app.draft.size <= longest_row
+    expect player.app.editor.cursor <= player.app.editor.blanks().size
+  }
 }
