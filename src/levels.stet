@@ -10,7 +10,7 @@ pub table Level | title: Str        | par: Int | hint: Str {
   head_count    | "Head Count"      | 7        | "How many of something there are matters."
   likeness      | "Family Likeness" | 7        | "No color or shape is special, only which ones match."
   procession    | "Procession"      | 9        | "Two kinds of piece, and where one stands from the other."
-  scales        | "The Scales"      | 10       | "Count, but not up to any one number."
+  scales        | "The Scales"      | 10       | "Odd against even, or one kind against another."
   two_locks     | "Two Locks"       | 14       | "Two phrases must both hold. One is about a place."
   two_doors     | "Two Doors"       | 14       | "Either of two phrases will do. One is about a place."
   tangle        | "The Tangle"      | 20       | "Two phrases, and one is about order or likeness."

@@ -71,8 +71,8 @@ fn blank(text: Str, has_cursor: Bool) -> Run {
 
 fn advice(editor: Editor) -> Str {
   match editor.current() {
-    none => "Read it over."
-    some(:joiner(_)) => "Stop here, or add a second phrase."
+    none => "Read it over. The left arrow goes back."
+    some(:joiner(_)) => "Stop here, or add a second phrase. A plain \"or\" allows both."
     some(:form(_)) => "Press a number to choose what sort of phrase this is."
     else => wording.fine_print(form_of(editor.clause().phrase))
   }
@@ -109,7 +109,7 @@ fn menu_width(items: [List<Run>], rows: Size) -> Int {
 }
 
 fn menu_item(editor: Editor, choice: Choice, at: Size) -> List<Run> {
-  key = run("{key_for(choice, at)} ", accent)
+  key = run("{key_for(choice, at)}) ", accent)
   label = wording.label(choice, editor.clause().phrase)
   reverse = editor.current() == choice
   match choice {

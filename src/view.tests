@@ -110,7 +110,8 @@ test "any rule can be typed with the menus' keys" (rule: Rule) {
 }
 
 test "every menu shows all of its choices, each with a key of its own" (clause: Clause) {
-  var player = Player.new(size: (each(80, 60), 24))
+  columns = each(80, 60)
+  var player = Player.new(size: (columns, 24))
   _ = player.press("{tab}{keys_for(:single(clause))}{home}")
   while player.app.editor.current() is not none {
     screen = player.press("")
@@ -118,11 +119,14 @@ test "every menu shows all of its choices, each with a key of its own" (clause: 
     var keys = Set<Char>()
     for at, choice in menu {
       key = theory_view.key_for(choice, at)
-      expect screen.contains("{key} {wording.label(choice, clause.phrase)}")
+      expect screen.contains("{key}) {wording.label(choice, clause.phrase)}")
       keys.add(key)
     }
 
     expect keys.size == menu.size
+
+    // At the usual width, no menu takes room from the bench.
+    expect columns < 80 or screen.lines()[13].contains("Theory:")
     _ = player.press(right)
   }
 }

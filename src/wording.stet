@@ -35,7 +35,7 @@ table template(form: Form) -> Str {
   :count   => "the row _ _ _ _"
   :at      => "the _ piece _ _"
   :uniform => "_ piece is _"
-  :order   => "_ _ is _ _"
+  :order   => "_ _ is _ a _"
   :alike   => "the row _ _ of the same _"
   :variety => "the row _ _ _ _"
   :more    => "the row _ more _ than _"
@@ -54,7 +54,7 @@ pub fn label(choice: Choice, phrase: Phrase) -> Text {
       :count(_, 1, _) | :order(_, _, _) => singular(kind)
       else => "{singular(kind)}s"
     }
-    :other_kind(kind) if phrase is :order(_, _, _) => "a {singular(kind)}"
+    :other_kind(kind) if phrase is :order(_, _, _) => singular(kind)
     :other_kind(kind) => "{singular(kind)}s"
     :place(place) => place.name.replace("_", "-")
     :relation(relation) => relation.name.replace("_", " ")
@@ -112,11 +112,11 @@ fn as_predicate(kind: Kind) -> Text {
 // What the form is for, in the menu of forms.
 pub table summary(form: Form) -> Str {
   :count   => "how many of something"
-  :at      => "the first piece, the last…"
+  :at      => "first, second or last"
   :uniform => "what every piece is"
   :order   => "before, or next to"
   :alike   => "two pieces that match"
-  :variety => "how many colors or shapes"
+  :variety => "colors or shapes used"
   :more    => "more of this than that"
   :even    => "an even or odd number"
 }
@@ -126,7 +126,7 @@ pub table fine_print(form: Form) -> Str {
   :count   => "To count the whole row, choose plain \"pieces\"."
   :at      => "If the row is too short for the place, \"is\" fails and \"isn't\" passes."
   :uniform => "For \"no piece is\", use Count with exactly 0."
-  :order   => "It takes two different pieces, and one such pair is enough."
+  :order   => "It takes two separate pieces, and one such pair is enough."
   :alike   => "A lone piece is both first and last, but it isn't two pieces."
   :variety => "A row that's all one color has exactly 1 color."
   :more    => "A tie isn't more. A piece that fits both sides counts for both."
