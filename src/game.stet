@@ -4,6 +4,7 @@ import ./levels { Level }
 import ./pieces { Row }
 import ./round { Finding, Round, Verdict }
 import ./rules { Rule }
+import ./search { shortest_difference }
 
 // A counterexample is a row that the player didn't have to think of, so it costs more than an
 // experiment. Otherwise guessing would beat testing.
@@ -28,7 +29,7 @@ pub fn Game.new(level: Level, seed: u64) -> Game {
   claim result.total_score() == 0
 
   var rng = random.new(seed)
-  Game { current: LevelScore { level, score: 0 }, round: new_round(level, edit rng), rng }
+  Game { current: LevelScore { level, score: 0 }, round: new_round(level, none, edit rng), rng }
 }
 
 pub fn Game.total_score(self) -> Int { @earlier.sum(past => past.score) + @current.score }
@@ -78,10 +79,14 @@ pub fn Game.start_next_round(edit self) {
     @current = LevelScore { level, score: 0 }
   }
 
-  @round = new_round(@current.level, edit @rng)
+  @round = new_round(@current.level, @round.revealed_secret(), edit @rng)
 }
 
-fn new_round(level: Level, edit rng: Rng) -> Round {
-  puzzle = level.deal(edit rng)
-  Round.new(puzzle.secret, [puzzle.passing, puzzle.failing])
+// The new secret is never the one that the player has just been shown, in any wording.
+fn new_round(level: Level, last_secret: Rule?, edit rng: Rng) -> Round {
+  loop {
+    puzzle = level.deal(edit rng)
+    if last_secret is some(last) and shortest_difference(last, puzzle.secret) is none { continue }
+    return Round.new(puzzle.secret, [puzzle.passing, puzzle.failing])
+  }
 }

@@ -44,3 +44,13 @@ test "giving up deals the same level again, and the score stays" {
   expect game.current == LevelScore { level: :seesaw, score: 6 } and game.earlier.is_empty()
   expect game.round.bench.size == 2 and peek(game) != first_secret
 }
+
+test "the secret that was just revealed isn't dealt again" {
+  var game = Game.new(:roll_call, 1)
+  for _ in 0..50 {
+    revealed = peek(game)
+    game.give_up()
+    game.start_next_round()
+    expect peek(game) != revealed
+  }
+}
