@@ -13,7 +13,14 @@ pub fn show(edit app: App, dialog: Dialog) {
       if confirm(edit app, "Give up and see the secret?", cost) { app.give_up() }
     }
     :quit => {
-      way_back = "Your score isn't saved, but --level {app.game.current.level.number()} starts at this level."
+      level = app.game.current.level
+      unsolved = if app.game.round.status is :won and level.next() is some(next) {
+        next
+      } else {
+        level
+      }
+
+      way_back = "Your score isn't saved. To come back to where you are, start with --level {unsolved.number()}."
       if confirm(edit app, "Quit?", way_back) { ui.quit() }
     }
   }

@@ -83,7 +83,7 @@ test "a row that's on the bench is pointed out for free" {
 
 test "a row has one to five pieces" {
   var player = Player.new()
-  expect player.press("{backspace}{enter}").contains("Add some pieces first")
+  expect player.press("{backspace}{enter}").contains("A row needs at least one piece")
   expect player.press("123456").contains("A row has at most 5 pieces.")
   expect player.press("{backspace}{enter}").contains("R● R▲ R■ B● passes.")
 }
@@ -190,6 +190,11 @@ test "quitting asks first, since q is beside the keys for pieces" {
   expect player.session.has_quit()
 }
 
+test "quitting after a win says how to come back to the next level" {
+  var player = Player.new()
+  expect player.press("{tab}221tpq").contains("--level 3")
+}
+
 test "the help fits on the screen, and closes" {
   var player = Player.new()
   before = player.press("")
@@ -238,7 +243,7 @@ test "a row can be copied from the bench, and reversed or varied" {
   expect player.press("{up}r{enter}").contains(" Y▲ B● R● R▲ fails.")
   expect player.press("{up.repeat(9)}1{enter}").contains(" B▲ B▲ R● passes.")
   expect player.press("{up}{up}{down}{enter}").contains("That's row 4")
-  expect player.press("{up}{down}{down}{enter}").contains("Add some pieces first")
+  expect player.press("{up}{down}{down}{enter}").contains("A row needs at least one piece")
 }
 
 test "every level can be won with the menus' keys, and the scorecard adds them up" (seed: u16) {
