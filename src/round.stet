@@ -54,7 +54,9 @@ pub fn Round.propose(edit self, theory: Rule) -> Verdict {
   claim @status == if result is :win { Status.won } else { Status.open }
   claim match result {
     :win => @bench == old @bench
-    :refuted_by(at) => @bench == old @bench and at < @bench.size and @bench[at].refutes(theory)
+    :refuted_by(at) => @bench == old @bench
+      and at < @bench.size
+      and theory.passes(@bench[at].row) != @secret.passes(@bench[at].row)
     :counterexample(at) => is_added(old @bench, @bench, at, :counterexample)
       and is_shortest_difference(theory, @secret, @bench[at].row)
   }

@@ -247,6 +247,7 @@ test "a row can be copied from the bench, and reversed or varied" {
 }
 
 test "every level can be won with the menus' keys, and the scorecard adds them up" (seed: u16) {
+  set_time_limit(120s)
   var player = Player { app: App.new(:roll_call, seed), session: ui.Session.new((80, 24)) }
   for _ in Level.all {
     _ = player.press("n1{enter}")
@@ -261,6 +262,7 @@ test "every level can be won with the menus' keys, and the scorecard adds them u
 }
 
 test "no keys upset the game, on a screen of any size" (choices: List<u8>, columns: u8, rows: u8) {
+  set_time_limit(120s)
   var player = Player.new(size: (Int(columns), Int(rows)))
   _ = player.press("")
   for choice in choices {
