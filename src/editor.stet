@@ -118,7 +118,6 @@ fn Editor.pick_clause(edit self, clause: Clause) -> Bool {
     if not @pick_if_offered(choice) { return false }
   }
 
-  proof same_choices_same_clause(if start == 0 { @left } else { @right }, clause)
   true
 }
 
@@ -141,10 +140,4 @@ proof fn next_blank_agrees(draft: Clause, wanted: Clause, at: Size) {
   claim at < choices_of(draft).size and choices_of(draft)[at].has_same_blank(choices_of(wanted)[at])
   claim choices_of(wanted)[at] is not :joiner(_)
   claim agree_up_to(filled(draft, choices_of(wanted)[at]), wanted, at + 1)
-}
-
-proof fn same_choices_same_clause(draft: Clause, wanted: Clause) {
-  require agree_up_to(draft, wanted, choices_of(wanted).size)
-
-  claim draft == wanted
 }

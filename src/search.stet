@@ -19,6 +19,7 @@ pub fn shortest_difference(a: Rule, b: Rule) -> Row? {
   claim terminates
 
   for size in 1..longest_row + 1 {
+    // The rules agree on every shorter row, so the first difference is a shortest one.
     invariant every row: Row { row.size >= size or a.passes(row) == b.passes(row) }
 
     if difference_after([], size, a, b) is some(row) { return row }
