@@ -1,8 +1,11 @@
 // The panel where a row is built, and its keys.
 import extra/term_ui as ui
+import extra/tui { Frame }
 import ./app { App }
-import ./paint { accent, draw_large, key_help, large_width, piece_key, run, small_piece }
-import ./pieces { Shape, all_pieces, longest_row }
+import ./paint {
+  accent, draw_large, key_help, large_width, muted, piece_key, run, small_piece, small_row,
+}
+import ./pieces { Piece, Shape, all_pieces, longest_row }
 
 pub const help = [("1-9", "add"), ("Enter", "test")]
 
@@ -11,16 +14,11 @@ const slot_width = large_width + 2
 pub fn show(edit app: App, height: Size) {
   ui.panel("Experiment", height: :fixed(height), padding: (1, 0), () => {
     ui.row(height: :fill, padding: (1, 1), () => {
-      ui.canvas(
-        (edit frame) => for slot in 0..longest_row {
-          draw_large(edit frame, slot * slot_width, 0, app.draft.get(slot))
-        }
-      )
-
+      ui.canvas((edit frame) => draw_draft(edit frame, app.draft))
       keypad()
     })
 
-    key_help([("Backspace", "remove"), ("r", "reverse"), ("↑↓", "copy a row from the bench")])
+    key_help([("Backspace", "remove"), ("r", "reverse"), ("↑↓", "copy from the bench")])
   })
 
   for piece in all_pieces {
@@ -32,6 +30,20 @@ pub fn show(edit app: App, height: Size) {
   if ui.is_pressed(:up) { app.recall(-1) }
   if ui.is_pressed(:down) { app.recall(1) }
   if ui.is_pressed(:enter) { app.test_draft() }
+}
+
+fn draw_draft(edit frame: Frame, draft: [Piece]) {
+  if frame.columns < longest_row * slot_width {
+    return frame.put_row(
+      0,
+      2,
+      small_row(draft) + [run("__ ".repeat(longest_row - draft.size), muted)],
+    )
+  }
+
+  for slot in 0..longest_row {
+    draw_large(edit frame, slot * slot_width, 0, draft.get(slot))
+  }
 }
 
 fn keypad() {

@@ -273,3 +273,8 @@ test "no keys upset the game, on a screen of any size" (choices: List<u8>, colum
     expect player.app.editor.cursor <= player.app.editor.blanks().size
   }
 }
+
+test "a narrow screen shows the whole row that's being built, in small pieces" {
+  var player = Player.new(size: (56, 24))
+  expect player.press("1239").contains("R● R▲ R■ Y■ __")
+}
