@@ -15,3 +15,16 @@
 5. **The secret doesn't change during a round,** and isn't shown until the round is over.
 6. **I can always build the secret from the menus.**
 7. **Fewer experiments always make a better score.**
+
+## Other rules that a player would notice
+- A round opens with one passing and one failing row, for free. If the passing row fails when it's
+  reversed, that's the failing row.
+- Testing a row that's already on the bench points to it, and costs nothing.
+- A pointer costs nothing. It's to the shortest row that refutes the theory, and the earliest of those.
+- If a row is too short to have a place, "the third piece is red" fails it, and "isn't red" passes it.
+- Zero is even. A lone piece is both first and last. An order takes two separate pieces.
+- A secret has one phrase up to level 6, and two from level 7, both of which matter. It passes and
+  fails a fair share of rows, and names colors or shapes, but never one exact piece.
+- Giving up shows the secret, and deals another on the same level. The level's score carries on.
+- The next secret is never the one that was just shown.
+- Giving up and quitting ask first. Nothing is saved between runs.
