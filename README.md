@@ -40,8 +40,8 @@ up adds 5. Finish a level within par for three stars, or within twice par for tw
 ## What's only tested
 - That each phrase means what its English says. The proofs take one definition of "passes" as given,
   for secrets and theories alike.
-- The screen and the keys: that they pass on what you type, and show the verdicts and the columns as
-  they were decided.
+- Everything between you and the round: that the keys and the game pass on what you type, keep the
+  same round until it's over, and show the verdicts and the columns as they were decided.
 - That secrets are varied and fair, the stars, and that a pointer picks the shortest row it could.
 
 ## The code
