@@ -1,4 +1,6 @@
 // The language that secrets and theories share, and which rows each rule lets pass.
+part meaning
+
 import ./pieces { Color, Piece, Row, Shape, longest_row }
 
 // A description of a piece, such as "red", "circle" or "red circle". What's none can be anything.

@@ -28,6 +28,8 @@ test passes {
   :at(:third, red), "rc rc"                           => false
   :at(:second_to_last, red), "bc bc bc rc bc"         => true
   :at(:second_to_last, red), "rc"                     => false
+  :at(:second_to_last, red), "rc bc"                  => true
+  :at(:second_to_last, red), "bc bc bc rc"            => false
   :at(:last, red), "bc rc"                            => true
   :at(:last, red), "rc bc"                            => false
   :order(red, :right_before, blue), "yc rc bc"        => true
@@ -43,11 +45,16 @@ test passes {
   :alike(:ends, :color), "rc bc rs"                   => true
   :alike(:ends, :color), "rc rs bc"                   => false
   :alike(:ends, :shape), "rc"                         => true
+  :alike(:ends, :shape), "rc bs yc"                   => true
+  :alike(:ends, :shape), "rc bc rs"                   => false
   :alike(:neighbors, :shape), "rs bc yc"              => true
   :alike(:neighbors, :shape), "rc rs rc"              => false
   :alike(:neighbors, :color), "rc"                    => false
+  :alike(:neighbors, :color), "rc bc rc bc bs"        => true
   :alike(:any_two, :color), "rc bc rs"                => true
   :alike(:any_two, :color), "rc bc yc"                => false
+  :alike(:any_two, :shape), "rc bs yc"                => true
+  :alike(:any_two, :shape), "rc rt rs"                => false
   :variety(:exactly, 2, :color), "rc bt rs"           => true
   :variety(:exactly, 2, :shape), "rc bt rs"           => false
   :variety(:at_least, 3, :shape), "rc rt rs"          => true
