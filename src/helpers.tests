@@ -1,7 +1,8 @@
 // Short ways to write rows and rules in tests.
+import random
 import ./game { Game }
-import ./pieces { Color, Piece, Row, Shape }
-import ./rules { Clause, Kind, Phrase, Rule }
+import ./pieces { Color, Piece, Row, Shape, all_pieces }
+import ./rules { Clause, Comparison, Feature, Kind, Pair, Phrase, Place, Relation, Rule }
 
 pub const red = Kind { color: :red }
 pub const blue = Kind { color: :blue }
@@ -23,6 +24,57 @@ pub fn row_of(initials: Str) -> Row {
 pub fn rule_of(phrase: Phrase) -> Rule { :single(Clause { phrase }) }
 
 pub fn opposite_of(phrase: Phrase) -> Rule { :single(Clause { phrase, is_negated: true }) }
+
+// Returns every clause that a theory can have. It's worked out from the types, and not the menus.
+pub fn every_clause() -> List<Clause> {
+  kinds = [any_piece]
+    + Color.all.map(color => Kind { color })
+    + Shape.all.map(shape => Kind { shape })
+    + all_pieces.map(piece => Kind { color: piece.color, shape: piece.shape })
+  var phrases = List<Phrase>()
+  for kind in kinds {
+    phrases.extend([Phrase.even(kind), :all(kind)])
+    for place in Place.all { phrases.push(:at(place, kind)) }
+    for other in kinds {
+      phrases.push(:more(kind, other))
+      for relation in Relation.all { phrases.push(:order(kind, relation, other)) }
+    }
+  }
+
+  for comparison in Comparison.all {
+    for amount in 0..=5 {
+      for kind in kinds { phrases.push(:count(comparison, amount, kind)) }
+      for feature in Feature.all { phrases.push(:variety(comparison, amount, feature)) }
+    }
+  }
+
+  for pair in Pair.all {
+    for feature in Feature.all { phrases.push(:alike(pair, feature)) }
+  }
+
+  phrases.flat_map(phrase => [Clause { phrase }, Clause { phrase, is_negated: true }])
+}
+
+// Returns every row of this size.
+pub fn rows_of_size(size: Int) -> List<Row> {
+  List.filled_by(Int(9).pow(size), number => {
+    Row(List.filled_by(size, at => all_pieces[number / Int(9).pow(at) % 9]))
+  })
+}
+
+// Returns every row of one or two pieces, and of each longer size, the rows that repeat one piece
+// and some random ones.
+pub fn assorted_rows() -> List<Row> {
+  var rng = random.new(1), rows = rows_of_size(1) + rows_of_size(2)
+  for size in 3..=5 {
+    for piece in all_pieces { rows.push(List.filled(size, piece)) }
+    for _ in 0..50 {
+      rows.push(List.filled_by(size, _ => all_pieces[rng.below(9)]))
+    }
+  }
+
+  rows
+}
 
 // Gives up a copy of the game, to see its secret.
 pub fn peek(game: Game) -> Rule {

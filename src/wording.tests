@@ -1,5 +1,9 @@
-import ./helpers { any_piece, blue, circle, opposite_of, red, rule_of, square }
+import ./english { read_against }
+import ./helpers {
+  any_piece, assorted_rows, blue, circle, every_clause, opposite_of, red, rule_of, square,
+}
 import ./menus { filled }
+import ./pieces { Row }
 
 test sentence {
   rule_of(:count(:at_least, 2, red))                       => "the row has at least 2 red pieces"
@@ -40,4 +44,25 @@ test "every blank is in the sentence, and no two choices for it read the same" (
     expect Set.of(menu.map(other => label(other, clause.phrase))).size == menu.size
     expect Set.of(menu.map(other => clause_text(filled(clause, other)))).size == menu.size
   }
+}
+
+// Returns a row that the rule doesn't sort as its sentence says.
+fn misread_row(rule: Rule, rows: [Row]) -> Row? {
+  for at, is_true in read_against(sentence(rule), rows) {
+    if rule.passes(rows[at]) != is_true { return rows[at] }
+  }
+
+  none
+}
+
+test "every clause sorts rows as its sentence says" {
+  set_time_limit(120s)
+  rows = assorted_rows()
+  for clause in every_clause() {
+    expect (clause_text(clause), misread_row(:single(clause), rows)) is (_, none)
+  }
+}
+
+test "any rule sorts any rows as its sentence says" (rule: Rule, rows: List<Row>) {
+  expect misread_row(rule, rows) is none
 }
