@@ -1,4 +1,6 @@
 // The ten levels, and how a fair secret is dealt for each.
+part hints
+
 import random { Rng }
 import ./pieces { Color, Row, Shape, all_pieces, longest_row }
 import ./rules { Clause, Feature, Joiner, Kind, Pair, Phrase, Place, Relation, Rule }
@@ -13,7 +15,7 @@ pub table Level | title: Str        | par: Int | hint: Str {
   scales        | "The Scales"      | 10       | "Odd against even, or one kind against another."
   two_locks     | "Two Locks"       | 14       | "Two phrases must both hold. One is about a place."
   two_doors     | "Two Doors"       | 14       | "Either of two phrases will do. One is about a place."
-  tangle        | "The Tangle"      | 20       | "Two phrases, and one is about order or likeness."
+  tangle        | "The Tangle"      | 20       | "Two phrases, and one is about order, likeness or variety."
   seesaw        | "The Seesaw"      | 24       | "One phrase or the other holds, but never both."
 }
 
@@ -35,6 +37,9 @@ const least_decided = 20
 
 pub fn Level.deal(self, edit rng: Rng) -> Puzzle {
   claim result.secret.passes(result.passing) and not result.secret.passes(result.failing)
+  claim is_hint_true(@hint, result.secret)
+  claim names_only_colors_or_shapes(result.secret)
+  claim (result.secret is :single(_)) == (@number() <= 6)
 
   loop {
     secret = @draw_secret(edit rng)

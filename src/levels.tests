@@ -1,5 +1,7 @@
-import ./helpers { any_piece, blue, red, rule_of }
+import ./helpers { any_piece, blue, red, rows_of_size, rule_of }
+import ./pieces { Piece }
 import ./search { shortest_difference }
+import ./wording { sentence }
 
 test "the levels follow one another, from 1 to 10" {
   expect Level.roll_call.number() == 1 and Level.roll_call.next() == :places
@@ -42,4 +44,58 @@ test "if the passing row fails when it's reversed, that's the failing row" (seed
   puzzle = Level.places.deal(edit rng)
   reversed: Row = puzzle.passing.reversed()
   expect puzzle.secret.passes(reversed) or puzzle.failing == reversed
+}
+
+// Returns the different secrets that the level gives in many deals.
+fn secrets_of(level: Level) -> List<Rule> {
+  var rng = random.new(1), secrets = List<Rule>()
+  for _ in 0..500 { secrets.push_unique(level.deal(edit rng).secret) }
+  secrets
+}
+
+// Returns the level's secrets that break a rule, in English.
+fn secrets_without(level: Level, holds: fn(Rule) -> Bool) -> List<Text> {
+  secrets_of(level).filter(secret => not holds(secret)).map(secret => sentence(secret))
+}
+
+test "a level's hint is true of its secrets" {
+  level = each(Level.all)
+  expect secrets_without(level, secret => is_hint_true(level.hint, secret)) == []
+}
+
+test "a secret never names one exact piece" {
+  expect secrets_without(each(Level.all), secret => names_only_colors_or_shapes(secret)) == []
+}
+
+test "The Tangle's hint allows for a secret about variety" {
+  variety = Clause { phrase: :variety(:exactly, 2, :color) }
+  secret = Rule.joined(variety, :both, Clause { phrase: :at(:first, red) })
+  expect secrets_of(:tangle).has(secret) and Level.tangle.hint.contains("variety")
+}
+
+// The tests below try the hints as a player would, by what a secret does and not how it's written.
+
+fn cares_about_order(secret: Rule) -> Bool {
+  rows_of_size(3).any(row => {
+    secret.passes(row) != secret.passes([row[1], row[0], row[2]])
+      or secret.passes(row) != secret.passes([row[0], row[2], row[1]])
+  })
+}
+
+test "order matters in Procession, and not where the hint speaks only of what's there" {
+  expect secrets_without(:procession, secret => cares_about_order(secret)) == []
+  level = each(Level.roll_call, :head_count, :scales)
+  expect secrets_without(level, secret => not cares_about_order(secret)) == []
+}
+
+test "no color or shape is special in Family Likeness" {
+  (colors, shapes) = (each(0..3), each(0..3))
+  expect secrets_without(:likeness, secret => rows_of_size(3).all(row => {
+    renamed = row.map(piece => Piece {
+      color: Color.all[(Int(piece.color) + colors) % 3],
+      shape: Shape.all[(Int(piece.shape) + shapes) % 3],
+    })
+
+    secret.passes(renamed) == secret.passes(row)
+  })) == []
 }
