@@ -4,6 +4,7 @@ part hints
 import random { Rng }
 import ./pieces { Color, Row, Shape, all_pieces, longest_row }
 import ./rules { Clause, Feature, Joiner, Kind, Pair, Phrase, Place, Relation, Rule }
+import ./search { are_equivalent }
 
 // Par is a good score for the level.
 pub table Level | title: Str        | par: Int | hint: Str {
@@ -40,6 +41,13 @@ pub fn Level.deal(self, edit rng: Rng) -> Puzzle {
   claim is_hint_true(@hint, result.secret)
   claim names_only_colors_or_shapes(result.secret)
   claim (result.secret is :single(_)) == (@number() <= 6)
+  claim if result.secret is :joined(left, _, right) {
+    not are_equivalent(result.secret, :single(left))
+      and not are_equivalent(result.secret, :single(right))
+  }
+
+  claim result.secret.passes(result.passing.reversed())
+    or result.failing == result.passing.reversed()
 
   loop {
     secret = @draw_secret(edit rng)

@@ -1,4 +1,4 @@
-import ./helpers { any_piece, blue, red, rows_of_size, rule_of }
+import ./helpers { any_piece, blue, red, row_of, rows_of_size, rule_of }
 import ./pieces { Piece }
 import ./search { shortest_difference }
 import ./wording { sentence }
@@ -98,4 +98,56 @@ test "no color or shape is special in Family Likeness" {
 
     secret.passes(renamed) == secret.passes(row)
   })) == []
+}
+
+// With "or (but not both)", a half that always held would leave just the opposite of the other.
+test "a secret of two phrases is never just the opposite of one of them" {
+  expect secrets_without(each(Level.all[6..]), secret => {
+    secret is :joined(left, _, right) and [left, right].all(half => {
+      opposite = Clause { ..half, is_negated: not half.is_negated }
+      shortest_difference(secret, :single(opposite)) is not none
+    })
+  }) == []
+}
+
+// Returns the percentage of the rows that fit.
+fn share(rows: [Row], fits: fn(Row) -> Bool) -> Int {
+  100 * rows.count(row => fits(row)) / rows.size
+}
+
+// The dealer asks for 15% and 10% of a small sample. These bounds leave room for a lucky one.
+test "a secret is fair on rows that the dealer hasn't seen" {
+  set_time_limit(120s)
+  var rng = random.new(2)
+  rows = [2, 3, 4, 5].flat_map(size => {
+    choices = rows_of_size(size)
+    List.filled_by(500, _ => choices[rng.below(choices.size)])
+  })
+
+  level = each(Level.all)
+  expect secrets_without(level, secret => 8 <= share(rows, row => secret.passes(row)) <= 92) == []
+  expect secrets_without(level, secret => match secret {
+    :single(_) => true
+    :joined(left, _, right) =>
+      [left, right].all(half => share(rows, row => half.holds(row) != secret.passes(row)) >= 4)
+  }) == []
+}
+
+// Judges "the first piece is red or the last is blue" on 200 rows, of which these pass.
+fn is_fair_with(only_left: Size, only_right: Size, both: Size) -> Bool {
+  secret =
+    Rule.joined(Clause { phrase: :at(:first, red) }, :either, Clause { phrase: :at(:last, blue) })
+  var sample = List.filled(only_left, row_of("rc"))
+  sample.grow_by(only_right, row_of("bc"))
+  sample.grow_by(both, row_of("rc bc"))
+  sample.grow_to(200, row_of("yc"))
+  is_fair(secret, sample)
+}
+
+test is_fair_with {
+  20, 20, 0   => true
+  19, 20, 50  => false
+  20, 19, 50  => false
+  20, 20, 130 => true
+  20, 20, 131 => false
 }
