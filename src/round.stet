@@ -22,6 +22,10 @@ pub type Round { secret: Rule, pub readonly bench: List<Evidence>, pub readonly 
 
 pub fn Round.new(secret: Rule, given: [Row]) -> Round {
   claim result.secret == secret and result.status is :open
+  claim result.bench.size == given.size
+  claim every at, evidence in result.bench {
+    evidence.row == given[at] and evidence.source is :given
+  }
 
   bench = given.map(row => Evidence { row, passes: secret.passes(row), source: :given })
   Round { secret, bench, status: :open }
@@ -69,6 +73,9 @@ pub fn Round.propose(edit self, theory: Rule) -> Verdict {
     every evidence in old @bench { theory.passes(evidence.row) == evidence.passes }
   }
 
+  // A pointer is to the shortest row that refutes the theory, and the earliest of those.
+  claim if result is :refuted_by(at) { is_plainest_refutation(@bench, theory, at) }
+
   if @shortest_refutation(theory) is some(at) { return :refuted_by(at) }
   if shortest_difference(theory, @secret) is some(row) {
     return :counterexample(@record(row, :counterexample))
@@ -80,6 +87,8 @@ pub fn Round.propose(edit self, theory: Rule) -> Verdict {
 
 pub fn Round.give_up(edit self) {
   require @status is :open
+
+  claim @status is :given_up and @bench == old @bench
 
   @status = :given_up
 }
@@ -96,7 +105,9 @@ fn Round.shortest_refutation(self, theory: Rule) -> Size? {
   var best: Size? = none
   for at, evidence in @bench {
     invariant match best {
-      some(found) => found < at and @bench[found].refutes(theory)
+      some(found) => found < at
+        and @bench[found].refutes(theory)
+        and is_plainest_refutation(@bench[..at], theory, found)
       none => every earlier in @bench[..at] { not earlier.refutes(theory) }
     }
 
@@ -113,4 +124,14 @@ spec fn is_added(before: [Evidence], after: [Evidence], at: Int, source: Source)
     and after.size == at + 1
     and after[at].source == source
     and every earlier in before { earlier.row != after[at].row }
+}
+
+// Each other row that the theory gets wrong is longer than this one, or as long and later.
+spec fn is_plainest_refutation(bench: [Evidence], theory: Rule, at: Size) -> Bool {
+  at < bench.size and every other, evidence in bench {
+    if theory.passes(evidence.row) != evidence.passes {
+      evidence.row.size > bench[at].row.size
+        or (evidence.row.size == bench[at].row.size and other >= at)
+    }
+  }
 }
