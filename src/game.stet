@@ -4,7 +4,7 @@ import ./levels { Level }
 import ./pieces { Row }
 import ./round { Finding, Round, Verdict }
 import ./rules { Rule }
-import ./search { shortest_difference }
+import ./search { are_equivalent, shortest_difference }
 
 // A counterexample is a row that the player didn't have to think of, so it costs more than an
 // experiment. Otherwise guessing would beat testing.
@@ -24,9 +24,24 @@ pub type Game {
   pub readonly round: Round,
   rng: Rng,
 }
+  // The secret fits the level whose hint is on the screen.
+  claim @current.level.allows(@round.true_secret())
+  // The bench begins with the opening riddle.
+  claim @round.bench.size >= 2 and @round.bench[0].passes and not @round.bench[1].passes
+  claim every method { @keeps_open_round(old self) }
+
+// A round that was open still has its level, its secret and all of its evidence.
+pub spec fn Game.keeps_open_round(self, before: Game) -> Bool {
+  if before.round.status is :open {
+    @current.level == before.current.level
+      and @round.true_secret() == before.round.true_secret()
+      and @round.bench.starts_with(before.round.bench)
+  }
+}
 
 pub fn Game.new(level: Level, seed: u64) -> Game {
   claim result.total_score() == 0
+  claim result.current.level == level and is_fresh(result.round)
 
   var rng = random.new(seed)
   Game { current: LevelScore { level, score: 0 }, round: new_round(level, none, edit rng), rng }
@@ -42,6 +57,7 @@ pub fn Game.experiment(edit self, row: Row) -> Finding {
   claim @total_score()
     == (old self).total_score()
       + if (old @round.bench).any(evidence => evidence.row == row) { 0 } else { 1 }
+  claim (@round, result) == (old @round).after_experiment(row)
 
   finding = @round.experiment(row)
   if finding is :new(_) { @current.score += 1 }
@@ -53,6 +69,7 @@ pub fn Game.propose(edit self, theory: Rule) -> Verdict {
 
   claim @total_score()
     == (old self).total_score() + if result is :counterexample(_) { 2 } else { 0 }
+  claim (@round, result) == (old @round).after_proposing(theory)
 
   verdict = @round.propose(theory)
   if verdict is :counterexample(_) { @current.score += counterexample_cost }
@@ -63,6 +80,7 @@ pub fn Game.give_up(edit self) {
   require @round.status is :open
 
   claim @total_score() == (old self).total_score() + 5
+  claim @round.status is :given_up and @round.bench == old @round.bench
 
   @round.give_up()
   @current.score += giving_up_cost
@@ -73,6 +91,8 @@ pub fn Game.start_next_round(edit self) {
   require @round.status is not :open, not @is_complete()
 
   claim @total_score() == (old self).total_score()
+  claim is_fresh(@round)
+  claim not are_equivalent((old @round).true_secret(), @round.true_secret())
 
   if @round.status is :won and @current.level.next() is some(level) {
     @earlier.push(@current)
@@ -84,9 +104,21 @@ pub fn Game.start_next_round(edit self) {
 
 // The new secret is never the one that the player has just been shown, in any wording.
 fn new_round(level: Level, last_secret: Rule?, edit rng: Rng) -> Round {
+  claim is_fresh(result) and level.allows(result.true_secret())
+  claim if last_secret is some(last) { not are_equivalent(last, result.true_secret()) }
+
   loop {
     puzzle = level.deal(edit rng)
     if last_secret is some(last) and shortest_difference(last, puzzle.secret) is none { continue }
     return Round.new(puzzle.secret, [puzzle.passing, puzzle.failing])
   }
+}
+
+// The round is open, and has been given just a row that passes and a row that fails.
+spec fn is_fresh(round: Round) -> Bool {
+  round.status is :open
+    and round.bench.size == 2
+    and round.bench[0].passes
+    and not round.bench[1].passes
+    and every evidence in round.bench { evidence.source is :given }
 }

@@ -24,6 +24,12 @@ pub fn Level.number(self) -> Int { Int(self) + 1 }
 
 pub fn Level.next(self) -> Level? { Level.all.get(Int(self) + 1) }
 
+pub spec fn Level.allows(self, secret: Rule) -> Bool {
+  is_hint_true(@hint, secret)
+    and names_only_colors_or_shapes(secret)
+    and (secret is :single(_)) == (@number() <= 6)
+}
+
 // The two rows are the player's first evidence.
 pub data Puzzle { secret: Rule, passing: Row, failing: Row }
 
@@ -38,9 +44,7 @@ const least_decided = 20
 
 pub fn Level.deal(self, edit rng: Rng) -> Puzzle {
   claim result.secret.passes(result.passing) and not result.secret.passes(result.failing)
-  claim is_hint_true(@hint, result.secret)
-  claim names_only_colors_or_shapes(result.secret)
-  claim (result.secret is :single(_)) == (@number() <= 6)
+  claim @allows(result.secret)
   claim if result.secret is :joined(left, _, right) {
     not are_equivalent(result.secret, :single(left))
       and not are_equivalent(result.secret, :single(right))
@@ -84,6 +88,8 @@ fn random_row(edit rng: Rng) -> Row {
 fn pick<T: Copy>(items: [T], edit rng: Rng) -> T { items[rng.below(items.size)] }
 
 fn Level.draw_secret(self, edit rng: Rng) -> Rule {
+  claim @allows(result)
+
   match self {
     :roll_call => single(:presence, edit rng)
     :places => single(:place, edit rng)

@@ -93,6 +93,22 @@ pub fn Round.give_up(edit self) {
   @status = :given_up
 }
 
+// Claims in other modules can speak of the secret through this. No code can call it.
+pub spec fn Round.true_secret(self) -> Rule { @secret }
+
+// With these two, a caller can claim that it passes a move on, and the answer back, unchanged.
+pub spec fn Round.after_experiment(self, row: Row) -> (Round, Finding) {
+  var next = copy self
+  finding = next.experiment(row)
+  (next, finding)
+}
+
+pub spec fn Round.after_proposing(self, theory: Rule) -> (Round, Verdict) {
+  var next = copy self
+  verdict = next.propose(theory)
+  (next, verdict)
+}
+
 fn Round.record(edit self, row: Row, source: Source) -> Size {
   @bench.push(Evidence { row, passes: @secret.passes(row), source })
   @bench.size - 1
