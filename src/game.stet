@@ -14,7 +14,17 @@ pub const giving_up_cost = 5
 pub data LevelScore { level: Level, score: Size }
 
 pub fn LevelScore.stars(self) -> Size {
+  claim 1 <= result <= 3
+  claim (result == 3) == (@score <= @level.par)
+  claim (result >= 2) == (@score <= 2 * @level.par)
+
   if @score <= @level.par { 3 } else if @score <= 2 * @level.par { 2 } else { 1 }
+}
+
+pub proof fn a_better_score_never_costs_a_star(better: LevelScore, worse: LevelScore) {
+  require better.level == worse.level, better.score <= worse.score
+
+  claim better.stars() >= worse.stars()
 }
 
 pub type Game {
@@ -28,7 +38,7 @@ pub type Game {
   claim @current.level.allows(@round.true_secret())
   // The bench begins with the opening riddle.
   claim @round.bench.size >= 2 and @round.bench[0].passes and not @round.bench[1].passes
-  claim every method { @keeps_open_round(old self) }
+  claim every method { @keeps_open_round(old self) and @is_scored_since(old self) }
 
 // A round that was open still has its level, its secret and all of its evidence.
 pub spec fn Game.keeps_open_round(self, before: Game) -> Bool {
@@ -36,6 +46,20 @@ pub spec fn Game.keeps_open_round(self, before: Game) -> Bool {
     @current.level == before.current.level
       and @round.true_secret() == before.round.true_secret()
       and @round.bench.starts_with(before.round.bench)
+  }
+}
+
+// During a round, the level's score rises by the price of what the player got, and by nothing else.
+pub spec fn Game.is_scored_since(self, before: Game) -> Bool {
+  if before.round.status is :open {
+    gained = @round.bench.last_items(max(0, @round.bench.size - before.round.bench.size))
+    @earlier == before.earlier
+      and @current.score
+        == before.current.score
+          + gained.count(evidence => evidence.source is :experiment)
+          + 2 * gained.count(evidence => evidence.source is :counterexample)
+          + (if @round.status is :given_up { 5 } else { 0 })
+      and every evidence in gained { evidence.source is not :given }
   }
 }
 
@@ -91,6 +115,14 @@ pub fn Game.start_next_round(edit self) {
   require @round.status is not :open, not @is_complete()
 
   claim @total_score() == (old self).total_score()
+  claim if old @round.status is :won {
+    @current.level.number() == (old @current).level.number() + 1
+      and @current.score == 0
+      and @earlier == old @earlier + [old @current]
+  } else {
+    @current == old @current and @earlier == old @earlier
+  }
+
   claim is_fresh(@round)
   claim not are_equivalent((old @round).true_secret(), @round.true_secret())
 
