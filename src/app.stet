@@ -32,12 +32,19 @@ pub type App {
   pub readonly answer_count: Size = 0,
   pub dialog: Dialog? = none,
 }
+  claim @draft.size <= longest_row
+  claim if position_in(@notice) is some(at) { at < @game.round.bench.size }
+  claim every method {
+    @game.keeps_open_round(old @game) and @game.is_scored_since(old @game)
+  }
 
 pub fn App.new(level: Level, seed: u64) -> App { App { game: Game.new(level, seed) } }
 
 // Returns the position on the bench of the row that the notice is about.
-pub fn App.marked(self) -> Size? {
-  match @notice {
+pub fn App.marked(self) -> Size? { position_in(@notice) }
+
+fn position_in(notice: Notice) -> Size? {
+  match notice {
     :finding(:new(at)) | :finding(:known(at)) => at
     :verdict(:refuted_by(at)) | :verdict(:counterexample(at)) => at
     :opening | :row_is_empty | :row_is_full | :verdict(:win) | :gave_up => none
@@ -45,6 +52,8 @@ pub fn App.marked(self) -> Size? {
 }
 
 fn App.answer(edit self, notice: Notice) {
+  proved require if position_in(notice) is some(at) { at < @game.round.bench.size }
+
   @notice = notice
   @answer_count += 1
 }
@@ -73,6 +82,13 @@ pub fn App.recall(edit self, step: Int) {
 }
 
 pub fn App.test_draft(edit self) {
+  claim if Row.of(old @draft) is some(row) {
+    @notice is :finding(finding)
+      and (@game.round, finding) == (old @game.round).after_experiment(row)
+  } else {
+    @notice is :row_is_empty and @game.round == old @game.round
+  }
+
   row = Row.of(@draft) else {
     @notice = :row_is_empty
     return
@@ -85,11 +101,17 @@ pub fn App.test_draft(edit self) {
 
 // A wrong theory stays in the editor, ready to be mended from its start.
 pub fn App.propose(edit self) {
+  claim @editor.theory() == (old @editor).theory()
+  claim @notice is :verdict(verdict)
+    and (@game.round, verdict) == (old @game.round).after_proposing(@editor.theory())
+
   @answer(:verdict(@game.propose(@editor.theory())))
   @editor.move_to_start()
 }
 
 pub fn App.give_up(edit self) {
+  claim @game.round.status is :given_up and @notice is :gave_up
+
   @game.give_up()
   @notice = :gave_up
 }
