@@ -23,14 +23,20 @@ type Player { app: App, session: ui.Session }
 
 // On the default level, the secret is that the second piece is a triangle.
 fn Player.new(level: Level = :places, size: (Int, Int) = (80, 24)) -> Player {
-  Player { app: App.new(level, 1), session: ui.Session.new(size) }
+  Player.with_seed(level, 1, size)
+}
+
+fn Player.with_seed(level: Level, seed: u64, size: (Int, Int) = (80, 24)) -> Player {
+  Player { app: App.new(level, seed), session: ui.Session.new(size) }
+}
+
+fn Player.frame_after(edit self, keys: Str) -> tui.Frame {
+  @session.send_keys(keys)
+  @session.render((edit provider) => with ui.View = edit provider { show(edit @app) })
 }
 
 // Returns the text on the screen after these keys.
-fn Player.press(edit self, keys: Str) -> Text {
-  @session.send_keys(keys)
-  @session.render((edit provider) => with ui.View = edit provider { show(edit @app) }).text()
-}
+fn Player.press(edit self, keys: Str) -> Text { @frame_after(keys).text() }
 
 // Returns the lines of the passing or the failing column.
 fn column(screen: Str, passes: Bool) -> List<Text> {
@@ -250,7 +256,7 @@ test "a row can be copied from the bench, and reversed or varied" {
 
 test "every level can be won with the menus' keys, and the scorecard adds them up" (seed: u16) {
   set_time_limit(120s)
-  var player = Player { app: App.new(:roll_call, seed), session: ui.Session.new((80, 24)) }
+  var player = Player.with_seed(:roll_call, seed)
   for _ in Level.all {
     _ = player.press("n1{enter}")
     expect player.press("{tab}{keys_for(peek(player.app.game))}{enter}").contains("Solved!")
@@ -381,7 +387,7 @@ fn near_miss(secret: Rule, piece: Piece) -> Rule {
 
 // Plays the moves, and compares the screen with the notebook after each.
 fn expect_notebook_agrees(level: Level, seed: u64, moves: [Move]) {
-  var player = Player { app: App.new(level, seed), session: ui.Session.new((100, 50)) }
+  var player = Player.with_seed(level, seed, (100, 50))
   var notebook = Notebook.new(player.app.game, 0), earlier_total = 0
   for move in moves {
     (notice, marked) = player.make_move(move, edit notebook)
@@ -463,4 +469,47 @@ test "the screen agrees with the notebook through every sort of move, on every l
     :propose_the_secret,
     :test_again(0),
   ])
+}
+
+// Returns some pairs of seeds that open with the same two rows, but have different secrets.
+fn twin_seeds(level: Level) -> List<(u64, u64)> {
+  var first_seeds = Map<List<Text>, u64>(), twins = List<(u64, u64)>(), seed: u64 = 0
+  while twins.size < 8 {
+    seed += 1
+    game = Game.new(level, seed)
+    first = first_seeds.get_or_insert(game.round.bench.map(evidence => written(evidence.row)), seed)
+    if peek(Game.new(level, first)) != peek(game) { twins.push((first, seed)) }
+  }
+
+  twins
+}
+
+// These keys visit both desks, every dialog, and a menu of each sort, and get each sort of notice.
+// The last ones try rows and theories that may tell two secrets apart.
+const tour = [
+  "{enter},1,2,3,4,5,6,r,{up},{enter}",
+  "?,{escape},g,n,q,n",
+  "{tab},3,1,a,p,3,2,a,p",
+  "1,1,1,2,r,2,2,1,1,c,{home},4,1,r,1,b,3,5,1,1,1,{tab}",
+  "1,{enter},5,9,{enter},7,3,5,{enter}",
+  "{tab},{home},2,1,1,b,1,p,2,5,1,t,1,p",
+].join(",")
+
+test "nothing on the screen depends on the secret, except through the bench" {
+  set_time_limit(120s)
+  level = each(Level.all)
+  for (seed, twin_seed) in twin_seeds(level) {
+    var player = Player.with_seed(level, seed), twin = Player.with_seed(level, twin_seed)
+    expect player.frame_after("").runs() == twin.frame_after("").runs()
+    for key in tour.split(',') {
+      (frame, twin_frame) = (player.frame_after(key), twin.frame_after(key))
+      (round, twin_round) = (player.app.game.round, twin.app.game.round)
+      if round.bench != twin_round.bench or round.status is :won or twin_round.status is :won {
+        break
+      }
+
+      expect frame.text() == twin_frame.text()
+      expect frame.runs() == twin_frame.runs()
+    }
+  }
 }
