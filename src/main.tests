@@ -44,6 +44,24 @@ test "--level chooses where to start" {
   expect main() == 0 and Stdout.out.contains("The Seesaw")
 }
 
+// Returns all that a run draws, if the player gives up the first secret and quits.
+fn drawn_with(arguments: List<Text>) -> List<u8> {
+  Env.arguments = arguments
+  Stdout.out.clear()
+  Stdin.after(1s, "gy")
+  Stdin.after(2s, "qy")
+  expect main() == 0 and Stdout.out.contains("The secret:")
+  copy Stdout.out
+}
+
+test "--seed deals the same secrets each time, and without it they change" {
+  run_as_written()
+  first = drawn_with(["--level", "9", "--seed", "3"])
+  expect drawn_with(["--level", "9", "--seed", "3"]) == first
+  expect drawn_with(["--level", "9", "--seed", "4"]) != first
+  expect drawn_with(["--level", "9"]) != drawn_with(["--level", "9"])
+}
+
 test "a level that doesn't exist is refused" {
   Env.arguments = ["--level", each("0", "11")]
   expect main() == 2

@@ -1,9 +1,9 @@
 // These tests type at the view, with no terminal, and read its screen.
 import ./english { read_against }
-import ./helpers { peek, row_of, rows_of_size, rule_of }
+import ./helpers { every_clause, peek, row_of, rows_of_size, rule_of }
 import ./menus { Choice, choices_of }
 import ./pieces { Piece, Row }
-import ./rules { Clause, Kind, Rule }
+import ./rules { Clause, Joiner, Kind, Rule }
 import ./wording
 
 const enter = "\r"
@@ -82,6 +82,15 @@ test "each key adds the piece that the keypad shows, drawn over its color's name
   expect player.press(enter).contains(" {small} fails.")
 }
 
+test "a large piece has the outline of its shape" {
+  (key, top, bottom) =
+    each(("1", "▄████▄", "▀████▀"), ("5", "▄▄", "▄██████▄"), ("9", "████████", "████████"))
+  var player = Player.new()
+  drawn =
+    player.press(key).words().filter(word => ["█", "▄", "▀"].any(block => word.contains(block)))
+  expect drawn.size == 4 and drawn[0] == top and drawn[3] == bottom
+}
+
 test "a row that's on the bench is pointed out for free" {
   var player = Player.new()
   screen = player.press("55{enter}")
@@ -115,6 +124,31 @@ test "any rule can be typed with the menus' keys" (rule: Rule) {
   var player = Player.new()
   _ = player.press("{tab}{keys_for(rule)}")
   expect player.app.editor.theory() == rule and player.app.editor.current() is none
+}
+
+// Returns the three lines of the theory's panel as one sentence, without the names of the forms.
+fn theory_on(screen: Str) -> Text {
+  lines = screen.lines()
+  title = lines.find_where(line => line.contains("Theory:")) else panic("there's no theory")
+  parts = lines[title + 1..title + 4].map(line => Text(line.cut_last(':').1 else line))
+  Text(unwrapped(parts.join(" ")).trim_suffix(" and nothing else matters"))
+}
+
+test "the panel reads out the theory that would be proposed" (rule: Rule) {
+  var player = Player.new()
+  expect theory_on(player.press("{tab}{keys_for(rule)}")) == wording.sentence(rule)
+}
+
+test "every clause can be typed, on either side of a theory" {
+  set_time_limit(120s)
+  var player = Player.new()
+  _ = player.press(tab)
+  clauses = every_clause()
+  for at, clause in clauses {
+    rule = Rule.joined(clause, Joiner.all[at % 3], clauses[clauses.size - 1 - at])
+    expect theory_on(player.press("{home}{keys_for(rule)}")) == wording.sentence(rule)
+    expect player.app.editor.theory() == rule
+  }
 }
 
 test "every menu shows all of its choices, each with a key of its own" (clause: Clause) {
@@ -267,6 +301,20 @@ test "every level can be won with the menus' keys, and the scorecard adds them u
   expect screen.contains("That was the last level. Score 10, 103 under par.")
   _ = player.press("q")
   expect player.session.has_quit()
+}
+
+test "the scorecard gives each level its own score and stars" {
+  var player = Player.new(:two_doors)
+  for times_given_up in [0, 5, 10] {
+    _ = player.press("n{"gyn".repeat(times_given_up)}")
+    _ = player.press("{tab}{keys_for(peek(player.app.game))}p")
+  }
+
+  screen = unwrapped(player.press(""))
+  expect screen.contains("8 Two Doors 0 par 14 ★ ★ ★")
+  expect screen.contains("9 The Tangle 25 par 20 ★ ★ ☆")
+  expect screen.contains("10 The Seesaw 50 par 24 ★ ☆ ☆")
+  expect screen.contains("That was the last level. Score 75, 17 over par.")
 }
 
 test "no keys upset the game, on a screen of any size" (choices: List<u8>, columns: u8, rows: u8) {
