@@ -1,4 +1,5 @@
-import ./helpers { peek, row_of }
+import ./helpers { opposite_of, peek, red, row_of }
+import ./rules { Clause }
 
 fn stars(level: Level, score: Size) -> Size { LevelScore { level, score }.stars() }
 
@@ -52,5 +53,27 @@ test "the secret that was just revealed isn't dealt again" {
     game.give_up()
     game.start_next_round()
     expect peek(game) != revealed
+  }
+}
+
+test "a later round's secret comes from its own level" {
+  var game = Game.new(:roll_call, 1)
+  for level in Level.all {
+    game.give_up()
+    game.start_next_round()
+    secret = peek(game)
+    expect (secret is :single(_)) == (level.number() <= 6)
+    expect (secret is :single(Clause { phrase: :order(_, _, _), .. })) == (level is :procession)
+    _ = game.propose(secret)
+    if not game.is_complete() { game.start_next_round() }
+  }
+}
+
+test "the last secret isn't dealt again in other words" {
+  var rng = random.new(1)
+  no_red = opposite_of(:count(:at_least, 1, red))
+  for _ in 0..100 {
+    var round = new_round(:roll_call, no_red, edit rng)
+    expect round.propose(no_red) != :win
   }
 }

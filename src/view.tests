@@ -38,12 +38,18 @@ fn Player.frame_after(edit self, keys: Str) -> tui.Frame {
 // Returns the text on the screen after these keys.
 fn Player.press(edit self, keys: Str) -> Text { @frame_after(keys).text() }
 
-// Returns the lines of the passing or the failing column.
+// Returns the lines of the passing or the failing column, which it tells apart by their titles.
 fn column(screen: Str, passes: Bool) -> List<Text> {
+  title = if passes { "✓ Passes" } else { "✗ Fails" }
+  other_title = if passes { "✗ Fails" } else { "✓ Passes" }
+  is_first =
+    screen.lines().any(line => line.cut_text(title).1 is some(rest) and rest.contains(other_title))
   halves = screen.lines().filter(line => line.contains("││")).map(line => line.cut_text("││"))
   halves
     .map(
-      ((first, second)) => Text(if passes { first } else { second else panic("it has a divider") })
+      ((first, second)) => Text(
+        if is_first { first } else { second else panic("it has a divider") }
+      )
     )
     .map(half => half.replace("│", "").words().list().join(" "))
     .filter(line => not line.is_empty())

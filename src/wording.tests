@@ -1,6 +1,6 @@
 import ./english { read_against }
 import ./helpers {
-  any_piece, assorted_rows, blue, circle, every_clause, opposite_of, red, rule_of, square,
+  any_piece, assorted_rows, blue, circle, every_clause, opposite_of, red, row_of, rule_of, square,
 }
 import ./menus { filled }
 import ./pieces { Row }
@@ -65,4 +65,34 @@ test "every clause sorts rows as its sentence says" {
 
 test "any rule sorts any rows as its sentence says" (rule: Rule, rows: List<Row>) {
   expect misread_row(rule, rows) is none
+}
+
+test "the fine print is true" {
+  (form, words, rule, initials, passes) = each(
+    (
+      Form.count,
+      "the whole row, choose plain",
+      rule_of(:count(:exactly, 2, any_piece)),
+      "rc bs",
+      true,
+    ),
+    (Form.at, `"is" fails`, rule_of(:at(:third, any_piece)), "rc rc", false),
+    (Form.at, `"isn't" passes`, opposite_of(:at(:third, any_piece)), "rc rc", true),
+    (Form.uniform, "Count with exactly 0", rule_of(:count(:exactly, 0, red)), "bc ys", true),
+    (Form.order, "takes two separate pieces", rule_of(:order(red, :next_to, circle)), "rc", false),
+    (
+      Form.order,
+      "one such pair is enough",
+      rule_of(:order(red, :next_to, blue)),
+      "rc bc yc rc",
+      true,
+    ),
+    (Form.alike, "is both first and last", rule_of(:alike(:ends, :color)), "rc", true),
+    (Form.alike, "isn't two pieces", rule_of(:alike(:any_two, :color)), "rc", false),
+    (Form.variety, "has exactly 1 color", rule_of(:variety(:exactly, 1, :color)), "rc rs", true),
+    (Form.more, "A tie isn't more", rule_of(:more(red, blue)), "rc bc", false),
+    (Form.more, "counts for both", rule_of(:more(red, circle)), "rc rs", true),
+    (Form.even, "Zero is even", rule_of(:even(red)), "bc", true),
+  )
+  expect fine_print(form).contains(words) and rule.passes(row_of(initials)) == passes
 }
