@@ -15,6 +15,9 @@
 5. **The secret doesn't change during a round,** and isn't shown until the round is over.
 6. **I can always build the secret from the menus.**
 7. **Fewer experiments always make a better score.**
+8. **A phrase means what its English says,** in a theory and in a secret.
+9. **A level's hint is true of its secret.** Where it names a sort of phrase, such as likeness or
+   variety, it means that entry in the menu.
 
 ## Other rules that a player would notice
 - A round opens with one passing and one failing row, for free. If the passing row fails when it's
@@ -27,4 +30,5 @@
   fails a fair share of rows, and names colors or shapes, but never one exact piece.
 - Giving up shows the secret, and deals another on the same level. The level's score carries on.
 - The next secret is never the one that was just shown.
-- Giving up and quitting ask first. Nothing is saved between runs.
+- Giving up and quitting ask first, except for Ctrl-C, and `q` once the last level is won.
+- Nothing is saved between runs.

@@ -27,24 +27,55 @@ As in golf, a low score is a good one. An experiment adds 1, a new counterexampl
 up adds 5. Finish a level within par for three stars, or within twice par for two.
 
 ## What's proved
+- Every rule sorts every row as meaning.stet says, which spells out each phrase a second time, and
+  shares no code with the game's version.
 - A theory wins if, and only if, it sorts every possible row as the secret does.
 - Any other theory gets either a pointer to a row on the bench that refutes it, or, only if there's
-  no such row, a new counterexample. No shorter row is a counterexample.
-- The bench records each row as the secret sorts it, and never changes or loses one. A round's
-  secret never changes, and the round doesn't give it out until it's won or given up.
+  no such row, a new counterexample. No shorter row is a counterexample. A pointer is to the
+  shortest such row on the bench, and the earliest of those.
+- The row and the theory that the workbench holds are the ones that get judged, and the answer comes
+  back to it unchanged.
+- The bench records each row as the secret sorts it. No action on the workbench changes an open
+  round's secret, or changes or loses one of its rows. The round doesn't give its secret out until
+  it's won or given up.
+- A secret fits its level's hint, as hints.stet reads the hint's words. It has one phrase up to level
+  6 and two after that, and never names one exact piece.
+- A round opens with one row that passes and one that fails. Its secret is never the last round's,
+  in any wording.
 - Any rule, and so any secret, can be built by picking from the menus, whatever theory was there
   before.
-- Each new experiment adds exactly 1 to the total score, each counterexample 2 and giving up 5. A
-  repeated row, a pointer, a win and the next round add nothing.
+- Each new experiment adds exactly 1 to the level's score and the total, each counterexample 2 and
+  giving up 5. A repeated row, a pointer, a win and the next round add nothing. A win leads to the
+  next level, and giving up keeps the level and its score.
+- Three stars mean within par, and two mean within twice par, so a better score never costs a star.
+
+The proofs stop at the workbench's state in app.stet, short of the keys and the screen. Apart from
+the one about the menus, they cover calls that return, and don't rule out a panic.
+
+## What's checked as it runs
+The dealer tries each secret on 200 random rows, and draws again unless each column gets 30 of them.
+If the secret has two phrases, it also has to differ from each phrase alone on 20. It's proved that
+this leaves no secret that's the same as one of its phrases, and that the dealer picks the passing
+row's reverse if that fails. That the dealer always finds a secret is only tested.
 
 ## What's only tested
-- That each phrase means what its English says. The proofs take one definition of "passes" as given,
-  for secrets and theories alike.
-- Everything between you and the round: that the keys and the game pass on what you type, keep the
-  same round until it's over, and show the verdicts and the columns as they were decided.
-- That secrets are varied and fair, the stars, and that a pointer picks the shortest row it could.
+- That the sentence on the screen says what the rule does. A reader that sees only the English sorts
+  267 rows by every possible clause, and random rows by random theories. The fine print is tried on
+  examples.
+- The keys and the screen. Every clause is typed from the menus. In random games, the columns, the
+  notices and the score are compared with a player's notebook after each move.
+- That the screen gives nothing away early. Games with different secrets and the same bench get the
+  same keys, and have to look the same.
+- That secrets are varied, that they're fair on rows that the dealer didn't try, and that a secret
+  of two phrases is never just the opposite of one of them.
+- The scorecard, `--level` and `--seed`.
+
+Nothing checks that the pars are reasonable, or that each level is subtler than the last.
 
 ## The code
 In src/, rules.stet says what rules mean, search.stet compares two, and round.stet judges theories.
 levels.stet deals secrets and game.stet keeps score. menus.stet, editor.stet and wording.stet build
 a theory and put it into English. app.stet is the workbench's state, and view.stet draws it.
+
+meaning.stet and hints.stet say what phrases and hints promise, for the proofs. english.tests is the
+reader of sentences. Keep all three apart from the code that they check.
