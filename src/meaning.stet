@@ -11,6 +11,7 @@ pub proof fn rules_mean_what_they_say(rule: Rule, row: Row) {
       and not (is_true(left, row) and is_true(right, row))
   }
 
+  // Negating and joining are simple, so it comes down to each phrase.
   match rule {
     :single(clause) => phrases_mean_what_they_say(clause.phrase, row)
     :joined(left, _, right) => {
