@@ -202,6 +202,14 @@ test "a theory that fits the bench gets a counterexample, once Enter has passed 
   expect screen.contains("Score 2") and screen.contains("the first piece is blue")
 }
 
+test "a theory that has been mended is no longer said to get the row wrong" {
+  var player = Player.new()
+  expect player.press("{tab}211rp").contains("B▲ B▲ passes, but your theory says it fails.")
+  screen = player.press("211b")
+  expect theory_on(screen) == "the first piece is blue"
+  expect not screen.contains("your theory says it fails")
+}
+
 test "the secret in other words wins, and n starts the next level afresh" {
   var player = Player.new()
   screen = player.press("1{enter}2{tab}221t2221a{enter}{enter}")
