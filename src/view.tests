@@ -533,6 +533,34 @@ test "the screen agrees with the notebook through every sort of move, on every l
   ])
 }
 
+// Returns what the screen says that the player's theory does with the marked row, if anything.
+fn said_of_theory(screen: Str, evidence: Evidence) -> Bool? {
+  if screen.contains("your theory says it passes") { return true }
+  if screen.contains("your theory says it fails") { return false }
+  if screen.contains("your theory now agrees") { evidence.passes } else { none }
+}
+
+type Presses = List<u8> where it.size <= 30
+
+test "what's said of a theory is true of the one on the screen" (
+  level: Level,
+  theory: Rule,
+  keys: Presses,
+) {
+  set_time_limit(120s)
+  var player = Player.new(level)
+  _ = player.press("{tab}{keys_for(theory)}p")
+  for key in keys {
+    at = player.app.marked() else return
+    edits = [up, down, left, right, enter, "1", "2", "3", "b", "t"]
+    screen = player.press(edits[key % edits.size])
+    if player.app.marked() != at { continue }
+
+    evidence = player.app.game.round.bench[at]
+    expect said_of_theory(screen, evidence) == read_against(theory_on(screen), [evidence.row])[0]
+  }
+}
+
 // Returns some pairs of seeds that open with the same two rows, but have different secrets.
 fn twin_seeds(level: Level) -> List<(u64, u64)> {
   var first_seeds = Map<List<Text>, u64>(), twins = List<(u64, u64)>(), seed: u64 = 0
