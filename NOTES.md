@@ -24,6 +24,7 @@
   reversed, that's the failing row.
 - Testing a row that's already on the bench points to it, and costs nothing.
 - A pointer costs nothing. It's to the shortest row that refutes the theory, and the earliest of those.
+- While a wrong theory is being mended, the notice says whether it now gets the marked row right.
 - If a row is too short to have a place, "the third piece is red" fails it, and "isn't red" passes it.
 - Zero is even. A lone piece is both first and last. An order takes two separate pieces.
 - A secret has one phrase up to level 6, and two from level 7, both of which matter. It passes and

@@ -12,6 +12,7 @@ import ./outcome_view
 import ./paint { accent, key_help, muted, run, small_row, strong }
 import ./pieces { longest_row }
 import ./round { Evidence }
+import ./rules { Rule }
 import ./theory_view
 
 // Every panel under the bench has this height, so the evidence never moves.
@@ -72,7 +73,7 @@ fn header(game: Game) {
 }
 
 fn notice(app: App) -> List<Run> {
-  bench = app.game.round.bench
+  (bench, theory) = (app.game.round.bench, app.editor.theory())
   match app.notice {
     :opening => [run("Why does ")]
       + small_row(bench[0].row)
@@ -86,14 +87,21 @@ fn notice(app: App) -> List<Run> {
       [run("That's row {at + 1}, so it's free: ")] + outcome(bench[at]) + [run(".")]
     :gave_up => [run("You gave up (+{giving_up_cost}).")]
     :verdict(:win) => [run("Your theory sorts every possible row as the secret does.", strong)]
-    :verdict(:refuted_by(at)) => [run("Look at row {at + 1}: ", strong)] + refutation(bench[at])
+    :verdict(:refuted_by(at)) =>
+      [run("Look at row {at + 1}: ", strong)] + against_theory(bench[at], theory)
     :verdict(:counterexample(at)) =>
-      [run("Counterexample (+{counterexample_cost}): ", strong)] + refutation(bench[at])
+      [run("Counterexample (+{counterexample_cost}): ", strong)] + against_theory(bench[at], theory)
   }
 }
 
-fn refutation(evidence: Evidence) -> List<Run> {
-  outcome(evidence) + [run(", but your theory says it {verb(not evidence.passes)}.")]
+// The notice stays up while the player mends the theory, so this goes by the theory as it is now.
+fn against_theory(evidence: Evidence, theory: Rule) -> List<Run> {
+  says = theory.passes(evidence.row)
+  if says == evidence.passes {
+    return outcome(evidence) + [run(", and your theory now agrees.")]
+  }
+
+  outcome(evidence) + [run(", but your theory says it {verb(says)}.")]
 }
 
 fn verb(passes: Bool) -> Str {

@@ -208,6 +208,7 @@ test "a theory that has been mended is no longer said to get the row wrong" {
   screen = player.press("211b")
   expect theory_on(screen) == "the first piece is blue"
   expect not screen.contains("your theory says it fails")
+  expect screen.contains("Look at row 1: B▲ B▲ passes, and your theory now agrees.")
 }
 
 test "the secret in other words wins, and n starts the next level afresh" {
