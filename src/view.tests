@@ -111,6 +111,11 @@ test "a row has one to five pieces" {
   expect player.press("{backspace}{enter}").contains("R● R▲ R■ B● passes.")
 }
 
+test "Backspace removes a piece on a terminal that sends it as Ctrl-H" {
+  var player = Player.new()
+  expect player.press("123\x08{enter}").contains(" R● R▲ passes.")
+}
+
 // Returns the keys that build this rule, from the first blank on.
 fn keys_for(rule: Rule) -> Text {
   choices = match rule {
