@@ -2,6 +2,7 @@
 import extra/term_ui as ui
 import extra/tui { Frame }
 import ./app { App }
+import ./keys { is_backspace_pressed }
 import ./paint {
   accent, draw_large, key_help, large_width, muted, piece_key, run, small_piece, small_row,
 }
@@ -25,7 +26,7 @@ pub fn show(edit app: App, height: Size) {
     if ui.is_pressed(:char(piece_key(piece))) { app.add_piece(piece) }
   }
 
-  if ui.is_pressed(:backspace) { app.remove_piece() }
+  if is_backspace_pressed() { app.remove_piece() }
   if ui.is_pressed(:char('r')) { app.reverse_draft() }
   if ui.is_pressed(:up) { app.recall(-1) }
   if ui.is_pressed(:down) { app.recall(1) }

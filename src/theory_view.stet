@@ -4,6 +4,7 @@ import extra/term_ui as ui
 import extra/tui { Run, Style }
 import ./app { App }
 import ./editor { Editor }
+import ./keys { is_backspace_pressed }
 import ./menus { Choice, choices_of, form_of }
 import ./paint { accent, color_style, digit_key, muted, piece_key, run }
 import ./pieces { Piece }
@@ -33,7 +34,7 @@ pub fn show(edit app: App) {
 
   if ui.is_pressed(:up) { app.editor.cycle(-1) }
   if ui.is_pressed(:down) { app.editor.cycle(1) }
-  if ui.is_pressed(:left) or ui.is_pressed(:backspace) { app.editor.move_back() }
+  if ui.is_pressed(:left) or is_backspace_pressed() { app.editor.move_back() }
   if ui.is_pressed(:right) { app.editor.move_on() }
   if ui.is_pressed(:home) { app.editor.move_to_start() }
   if ui.is_pressed(:end) { app.editor.move_to_end() }
