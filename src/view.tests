@@ -381,6 +381,11 @@ test "a narrow screen shows the whole row that's being built, in small pieces" {
   expect player.press("1239").contains("R● R▲ R■ Y■ __")
 }
 
+test "a narrow screen shows all of the fine print" {
+  var player = Player.new(size: (60, 24))
+  expect unwrapped(player.press("{tab}2")).contains(`"is" fails and "isn't" passes.`)
+}
+
 // What a player could write down during a round. It sorts rows by reading the secret's English, and
 // is only told which counterexample the game chose.
 type Notebook {
