@@ -2,7 +2,7 @@
 import ./english { read_against }
 import ./helpers { every_clause, peek, row_of, rows_of_size, rule_of }
 import ./menus { Choice, choices_of }
-import ./pieces { Piece, Row }
+import ./pieces { Color, Piece, Row, all_pieces }
 import ./rules { Clause, Joiner, Kind, Rule }
 import ./wording
 
@@ -384,6 +384,49 @@ test "a narrow screen shows the whole row that's being built, in small pieces" {
 test "a narrow screen shows all of the fine print" {
   var player = Player.new(size: (60, 24))
   expect unwrapped(player.press("{tab}2")).contains(`"is" fails and "isn't" passes.`)
+}
+
+type Narrow = Int where 34 <= it < 80
+
+// Returns the words inside the theory's panel, above its menu.
+fn words_above_menu(screen: Str) -> Text {
+  (_, some(panel)) = screen.cut_text("a row passes when…") else panic("there's no theory")
+  lines = panel.lines()[1..]
+  menu = lines.find_where(line => line.contains(") ") and not line.contains("(but not both)"))
+  unwrapped(lines[..menu else panic("there's no menu")].join(" ").replace("─", " "))
+}
+
+test "a narrow screen has the same theory and advice as a wide one" (
+  clause: Clause,
+  columns: Narrow,
+) {
+  set_time_limit(120s)
+  var wide = Player.new(size: (120, 50)), narrow = Player.new(size: (columns, 50))
+  var keys = "{tab}{keys_for(:single(clause))}{home}"
+  for _ in 0..=choices_of(clause).size {
+    expect words_above_menu(narrow.press(keys)) == words_above_menu(wide.press(keys))
+    keys = right
+  }
+}
+
+test "a narrow screen shows every piece of the row that Enter would test" (
+  row: Row,
+  columns: Narrow,
+) {
+  var player = Player.new(size: (columns, 24))
+  screen = player.press(row_keys(row))
+  (_, some(panel)) = screen.cut_text("Experiment") else panic("there's no experiment")
+
+  // The keypad has each piece after its key. A large piece is drawn over its color's name.
+  var drawn = unwrapped(panel)
+  for piece in all_pieces {
+    drawn = drawn.replace("{row_keys([piece])} {written([piece])}", "")
+  }
+
+  small = drawn.words().filter(word => all_pieces.any(piece => word == written([piece])))
+  names = drawn.words().filter(word => Color.from_name(word) is not none)
+  expect small.join(" ") == written(row)
+    or names.join(" ") == row.map(piece => Text(piece.color.name)).join(" ")
 }
 
 // What a player could write down during a round. It sorts rows by reading the secret's English, and
