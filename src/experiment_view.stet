@@ -1,6 +1,5 @@
 // The panel where a row is built, and its keys.
 import extra/term_ui as ui
-import extra/tui { Frame }
 import ./app { App }
 import ./keys { is_backspace_pressed }
 import ./paint {
@@ -15,7 +14,7 @@ const slot_width = large_width + 2
 pub fn show(edit app: App, height: Size) {
   ui.panel("Experiment", height: :fixed(height), padding: (1, 0), () => {
     ui.row(height: :fill, padding: (1, 1), () => {
-      ui.canvas((edit frame) => draw_draft(edit frame, app.draft))
+      show_draft(app.draft)
       keypad()
     })
 
@@ -33,18 +32,19 @@ pub fn show(edit app: App, height: Size) {
   if ui.is_pressed(:enter) { app.test_draft() }
 }
 
-fn draw_draft(edit frame: Frame, draft: [Piece]) {
-  if frame.columns < longest_row * slot_width {
-    return frame.put_row(
-      0,
-      2,
-      small_row(draft) + [run("__ ".repeat(longest_row - draft.size), muted)],
+// A canvas cuts off what doesn't fit, so a narrow screen gets small pieces, in text that wraps.
+fn show_draft(draft: [Piece]) {
+  ui.with_size((width, _) => if width < longest_row * slot_width {
+    ui.spacer()
+    ui.styled_text(small_row(draft) + [run("__ ".repeat(longest_row - draft.size), muted)])
+    ui.spacer()
+  } else {
+    ui.canvas(
+      (edit frame) => for slot in 0..longest_row {
+        draw_large(edit frame, slot * slot_width, 0, draft.get(slot))
+      }
     )
-  }
-
-  for slot in 0..longest_row {
-    draw_large(edit frame, slot * slot_width, 0, draft.get(slot))
-  }
+  })
 }
 
 fn keypad() {

@@ -21,10 +21,7 @@ const tag_width = 10
 pub fn show(edit app: App) {
   ui.panel("Theory: a row passes when…", height: :fit, padding: (1, 0), () => {
     show_sentence(app.editor)
-    ui.canvas(height: :fixed(1), (edit frame) => {
-      frame.put(0, 0, "─ {advice(app.editor)} {"─".repeat(frame.columns)}", muted)
-    })
-
+    show_advice(app.editor)
     show_menu(app.editor)
   })
 
@@ -68,6 +65,14 @@ fn clause_runs(clause: Clause, cursor: Int) -> List<Run> {
 
 fn blank(text: Str, has_cursor: Bool) -> Run {
   run(text, if has_cursor { Style { ..accent, reverse: true } } else { Style { underline: true } })
+}
+
+// The advice is set into a line across the panel, and wraps if it doesn't fit.
+fn show_advice(editor: Editor) {
+  text = "─ {advice(editor)} "
+  ui.with_size(height: :fit, (width, _) => {
+    ui.text(text + "─".repeat(max(0, width - text.char_count())), style: muted)
+  })
 }
 
 fn advice(editor: Editor) -> Str {
