@@ -38,7 +38,11 @@ pub type App {
     @game.keeps_open_round(old @game) and @game.is_scored_since(old @game)
   }
 
-pub fn App.new(level: Level, seed: u64) -> App { App { game: Game.new(level, seed) } }
+pub fn App.new(level: Level, seed: u64) -> App {
+  claim result.game.current.level == level and result.game.total_score() == 0
+
+  App { game: Game.new(level, seed) }
+}
 
 // Returns the position on the bench of the row that the notice is about.
 pub fn App.marked(self) -> Size? { position_in(@notice) }
@@ -59,20 +63,34 @@ fn App.answer(edit self, notice: Notice) {
 }
 
 pub fn App.switch_desk(edit self) {
+  claim identical(@game, old @game)
+
   @desk = if @desk is :experiment { :theory } else { :experiment }
 }
 
 pub fn App.add_piece(edit self, piece: Piece) {
+  claim identical(@game, old @game)
+
   if @draft.size < longest_row { @draft.push(piece) } else { @notice = :row_is_full }
 }
 
-pub fn App.remove_piece(edit self) { _ = @draft.pop() }
+pub fn App.remove_piece(edit self) {
+  claim identical(@game, old @game)
 
-pub fn App.reverse_draft(edit self) { @draft.reverse() }
+  _ = @draft.pop()
+}
+
+pub fn App.reverse_draft(edit self) {
+  claim identical(@game, old @game)
+
+  @draft.reverse()
+}
 
 // Steps through the bench as through a shell's history, so that a row can be varied. One step past
 // the newest row is an empty draft.
 pub fn App.recall(edit self, step: Int) {
+  claim identical(@game, old @game)
+
   bench = @game.round.bench
   at = (@recalled else bench.size) + step
   if at < 0 or at > bench.size { return }
@@ -117,6 +135,8 @@ pub fn App.give_up(edit self) {
 }
 
 pub fn App.start_next_round(edit self) {
+  claim identical(@game, (old @game).after_starting_next_round())
+
   @game.start_next_round()
   self = App { game: @game }
 }

@@ -134,6 +134,13 @@ pub fn Game.start_next_round(edit self) {
   @round = new_round(@current.level, @round.revealed_secret(), edit @rng)
 }
 
+// With this, a caller can claim that it moves on as `start_next_round` does, and does nothing else.
+pub spec fn Game.after_starting_next_round(self) -> Game {
+  var next = copy self
+  next.start_next_round()
+  next
+}
+
 // The new secret is never the one that the player has just been shown, in any wording.
 fn new_round(level: Level, last_secret: Rule?, edit rng: Rng) -> Round {
   claim is_fresh(result) and level.allows(result.true_secret())
