@@ -1,4 +1,4 @@
-import ./helpers { any_piece, blue, red, row_of, rows_of_size, rule_of }
+import ./helpers { any_piece, assorted_rows, blue, red, row_of, rows_of_size, rule_of }
 import ./pieces { Piece }
 import ./search { shortest_difference }
 import ./wording { sentence }
@@ -131,6 +131,45 @@ test "a secret is fair on rows that the dealer hasn't seen" {
     :joined(left, _, right) =>
       [left, right].all(half => share(rows, row => half.holds(row) != secret.passes(row)) >= 4)
   }) == []
+}
+
+// Returns the score of a player who knows all of the level's secrets, and tests the row that splits
+// the remaining ones most evenly. When no row does, the player proposes one of them.
+fn careful_score(puzzle: Puzzle, secrets: [Rule], rows: [Row]) -> Int {
+  secret = puzzle.secret
+  var suspects =
+    secrets.filter(rule => rule.passes(puzzle.passing) and not rule.passes(puzzle.failing))
+  suspects.push_unique(secret)
+  var score = 0
+  loop {
+    best = rows.min_by(row => imbalance(suspects, row)) else panic("there are rows")
+    is_telling = imbalance(suspects, best) < suspects.size
+    row = if is_telling {
+      copy best
+    } else {
+      shortest_difference(suspects[0], secret) else return score
+    }
+
+    score += if is_telling { 1 } else { 2 }
+    suspects.retain(rule => rule.passes(row) == secret.passes(row))
+  }
+}
+
+fn imbalance(suspects: [Rule], row: Row) -> Int {
+  (2 * suspects.count(rule => rule.passes(row)) - suspects.size).abs()
+}
+
+test "a careful player makes par" {
+  set_time_limit(120s)
+  level = each(Level.all)
+  var rng = random.new(3), secrets = Set<Rule>(), scores = List<Int>()
+  for _ in 0..5000 { secrets.add(level.deal(edit rng).secret) }
+  rows = assorted_rows()
+  for _ in 0..20 {
+    scores.push(careful_score(level.deal(edit rng), secrets.keys(), rows))
+  }
+
+  expect scores.all(score => score <= level.par)
 }
 
 // Judges "the first piece is red or the last is blue" on 200 rows, of which these pass.
