@@ -5,6 +5,16 @@
 - **A wrong theory can be owed both a pointer and a new row. Which does it get?** The pointer, even
   if a shorter row that isn't on the bench would also refute it. So theories can't be used to fish
   for rows while the evidence already rules them out.
+- **Should a counterexample cost anything?** The spec scores only experiments. We charge 2, or
+  guessing would beat testing. So three wrong theories and no experiments score worse than five
+  experiments and no wrong theory.
+- **Does "subtler" mean that each level takes more experiments?** We assume that it means a less
+  obvious sort of rule. For a player who knows every secret, levels 3, 4, 6 and 10 each take fewer
+  than the level before. The alternative is to reorder the levels, or give those more secrets.
+- **Should a small terminal be refused?** We draw what fits. Below 80 by 24, rows on the bench, a
+  long menu and the scorecard can be cut short, and the bench can have no room at all. The
+  alternative is to ask for a larger terminal until it's resized.
+- **Should Ctrl-C, and `q` on the scorecard, ask first?** We assume not. Ctrl-C loses the score.
 
 ## Rules that must always hold
 1. **A right theory wins, and only a right one.** Right means that it sorts every possible row as
@@ -14,7 +24,7 @@
 4. **The bench never lies.** Every row is in the column where the secret puts it, and stays there.
 5. **The secret doesn't change during a round,** and isn't shown until the round is over.
 6. **I can always build the secret from the menus.**
-7. **Fewer experiments always make a better score.**
+7. **Fewer experiments always make a better score,** if the rest of my play is the same.
 8. **A phrase means what its English says,** in a theory and in a secret.
 9. **A level's hint is true of its secret.** Where it names a sort of phrase, such as likeness or
    variety, it means that entry in the menu.

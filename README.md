@@ -34,7 +34,8 @@ up adds 5. Finish a level within par for three stars, or within twice par for tw
   no such row, a new counterexample. No shorter row is a counterexample. A pointer is to the
   shortest such row on the bench, and the earliest of those.
 - The row and the theory that the workbench holds are the ones that get judged, and the answer comes
-  back to it unchanged.
+  back to it unchanged. It starts at the level that it's given, and building a row or switching
+  desks never changes the game.
 - The bench records each row as the secret sorts it. No action on the workbench changes an open
   round's secret, or changes or loses one of its rows. The round doesn't give its secret out until
   it's won or given up.
@@ -63,14 +64,18 @@ row's reverse if that fails. That the dealer always finds a secret is only teste
   267 rows by every possible clause, and random rows by random theories. The fine print is tried on
   examples.
 - The keys and the screen. Every clause is typed from the menus. In random games, the columns, the
-  notices and the score are compared with a player's notebook after each move.
+  notices and the score are compared with a player's notebook after each move. What's said of a
+  theory is compared with its sentence as it's edited. Keys are tried as several terminals send
+  them, and the theory, its advice and the row being built on screens as narrow as 34 columns.
 - That the screen gives nothing away early. Games with different secrets and the same bench get the
-  same keys, and have to look the same.
+  same keys, and have to look the same. package.stet lets only one module call each move, so no
+  other can peek by playing a copy of the game. The ones that it lists still could.
 - That secrets are varied, that they're fair on rows that the dealer didn't try, and that a secret
   of two phrases is never just the opposite of one of them.
+- That par can be made on every level, by a player who knows all of the level's secrets.
 - The scorecard, `--level` and `--seed`.
 
-Nothing checks that the pars are reasonable, or that each level is subtler than the last.
+Nothing checks that the pars suit a person, or that each level is subtler than the last.
 
 ## The code
 In src/, rules.stet says what rules mean, search.stet compares two, and round.stet judges theories.
