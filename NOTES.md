@@ -1,20 +1,9 @@
 # Notes
 
 ## Open questions
-- **Is the empty row a row?** We assume not, so two theories that differ only there are the same.
-- **A wrong theory can be owed both a pointer and a new row. Which does it get?** The pointer, even
-  if a shorter row that isn't on the bench would also refute it. So theories can't be used to fish
-  for rows while the evidence already rules them out.
-- **Should a counterexample cost anything?** The spec scores only experiments. We charge 2, or
-  guessing would beat testing. So three wrong theories and no experiments score worse than five
-  experiments and no wrong theory.
-- **Does "subtler" mean that each level takes more experiments?** We assume that it means a less
-  obvious sort of rule. For a player who knows every secret, levels 3, 4, 6 and 10 each take fewer
-  than the level before. The alternative is to reorder the levels, or give those more secrets.
 - **Should a small terminal be refused?** We draw what fits. Below 80 by 24, rows on the bench, a
   long menu and the scorecard can be cut short, and the bench can have no room at all. The
   alternative is to ask for a larger terminal until it's resized.
-- **Should Ctrl-C, and `q` on the scorecard, ask first?** We assume not. Ctrl-C loses the score.
 
 ## Rules that must always hold
 1. **A right theory wins, and only a right one.** Right means that it sorts every possible row as
@@ -30,16 +19,22 @@
    variety, it means that entry in the menu.
 
 ## Other rules that a player would notice
+- The empty row isn't a row, so two theories that differ only there are the same.
 - A round opens with one passing and one failing row, for free. If the passing row fails when it's
   reversed, that's the failing row.
 - Testing a row that's already on the bench points to it, and costs nothing.
+- A pointer comes before a new counterexample, even if a shorter row that isn't on the bench would
+  also refute the theory.
+- A counterexample costs 2, or guessing would beat testing.
 - A pointer costs nothing. It's to the shortest row that refutes the theory, and the earliest of those.
 - While a wrong theory is being mended, the notice says whether it now gets the marked row right.
 - If a row is too short to have a place, "the third piece is red" fails it, and "isn't red" passes it.
 - Zero is even. A lone piece is both first and last. An order takes two separate pieces.
+- "Subtler" means a less obvious sort of rule, and not one that takes more experiments, so the levels
+  keep their order.
 - A secret has one phrase up to level 6, and two from level 7, both of which matter. It passes and
   fails a fair share of rows, and names colors or shapes, but never one exact piece.
 - Giving up shows the secret, and deals another on the same level. The level's score carries on.
 - The next secret is never the one that was just shown.
-- Giving up and quitting ask first, except for Ctrl-C, and `q` once the last level is won.
+- Giving up and quitting ask first. Ctrl-C, and `q` on the scorecard, don't.
 - Nothing is saved between runs.
