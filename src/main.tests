@@ -25,6 +25,21 @@ test "Ctrl-C isn't a success" {
   expect main() == 130
 }
 
+test "at 1 by 1 the game keeps running, until Ctrl-C" {
+  run_as_written()
+  (Terminal.columns, Terminal.rows) = (1, 1)
+  Stdin.after(1s, "qy")
+  Stdin.after(2s, "\x03")
+  expect main() == 130 and Terminal.mode is :normal
+}
+
+test "a terminal that reports no size is taken as 80 by 24" {
+  run_as_written()
+  usual = drawn_with(["--seed", "5"])
+  (Terminal.columns, Terminal.rows) = (0, 0)
+  expect drawn_with(["--seed", "5"]) == usual
+}
+
 test "the terminal is put back after SIGTERM" {
   run_as_written()  // If the signal were lost, the program would rightly keep running.
   Signals.after(1s, :term)

@@ -681,3 +681,49 @@ test "nothing on the screen depends on the secret, except through the bench" {
     }
   }
 }
+
+// Returns the text on a screen of this size, after these keys. They arrive with the resize, before
+// anything has been drawn at the new size.
+fn Player.resize(edit self, size: (Int, Int), keys: Str = "") -> Text {
+  @session.resize(size)
+  @press(keys)
+}
+
+fn refusal(size: (Int, Int)) -> Text {
+  "This terminal is {size.0} by {size.1}. The game needs 80 by 20, or 60 by 28. Make it larger, or press Ctrl-C to quit."
+}
+
+test "a terminal that's too small says so, and its keys aren't kept for later" {
+  var player = Player.with_seed(:two_locks, 5, (120, 15))
+  expect unwrapped(player.press("")) == refusal((120, 15))
+  expect unwrapped(player.press("12345{enter}gyq")) == refusal((120, 15))
+
+  screen = player.resize((80, 24))
+  expect screen.contains("Score 0") and player.app.game.round.bench.size == 2
+  expect player.app.draft.is_empty() and player.app.dialog is none
+  expect screen == Player.with_seed(:two_locks, 5).press("")
+}
+
+test "the game needs 80 by 20, or 60 by 28" {
+  size = each((79, 27), (80, 19), (59, 40), (40, 24), (60, 20))
+  var player = Player.with_seed(:two_locks, 5, size)
+  expect unwrapped(player.press("")) == refusal(size)
+  expect player.resize(each((80, 20), (60, 28))).contains("Why does Y● B▲ pass")
+}
+
+test "a half-built row waits while the terminal is too small" {
+  var player = Player.with_seed(:two_locks, 5)
+  _ = player.press("25")
+  _ = player.resize((40, 24), "9{enter}")
+  screen = player.resize((80, 24), enter)
+  expect screen.contains("\n R▲ B▲ passes.\n") and screen.contains("Score 1")
+  expect player.app.game.round.bench.size == 3
+}
+
+test "a question waits while the terminal is too small" {
+  var player = Player.with_seed(:two_locks, 5)
+  _ = player.press("g")
+  expect unwrapped(player.resize((60, 20), "y")) == refusal((60, 20))
+  screen = player.resize((80, 24))
+  expect screen.contains("Give up and see the secret?") and screen.contains("Score 0")
+}
