@@ -727,3 +727,87 @@ test "a question waits while the terminal is too small" {
   screen = player.resize((80, 24))
   expect screen.contains("Give up and see the secret?") and screen.contains("Score 0")
 }
+
+type Columns = Int where 1 <= it <= 130
+type Lines = Int where 1 <= it <= 45
+
+// This is the ticket's rule, and is kept apart from the view's.
+fn is_too_small(size: (Int, Int)) -> Bool {
+  (columns, lines) = size
+  columns < 60 or lines < 20 or (columns < 80 and lines < 28)
+}
+
+// These reach both desks, every dialog and the end of a round. The last turns the mouse's wheel.
+const assorted_keys: List<Text> = ["1", "2", "5", "9", "12345{enter}", enter, backspace, "r", tab]
+  + [up, down, left, right, "p", "g", "gy", "n", "q", "?", escape]
+  + [page_up, page_down, "\x1b[<65;5;4M"]
+
+fn assorted_key(number: u8) -> Text { assorted_keys[number % assorted_keys.size] }
+
+fn is_same_game(a: App, b: App) -> Bool {
+  (a.game.round, a.game.total_score(), a.draft, a.editor, a.desk, a.notice, a.dialog)
+    == (b.game.round, b.game.total_score(), b.draft, b.editor, b.desk, b.notice, b.dialog)
+}
+
+// The bench has two lines or more, and each number on it is followed by all of that row's pieces.
+fn expect_bench_is_readable(screen: Str, bench: [Evidence]) {
+  expect screen.lines().count(line => line.contains("││")) >= 2
+  for line in column(screen, true) + column(screen, false) {
+    words = line.replace("→", "").words().list()
+    for at, word in words {
+      number = word.to_int() else continue
+      pieces = words[at + 1..].filter(later => all_pieces.any(piece => later == written([piece])))
+      expect pieces.join(" ").starts_with(written(bench[number - 1].row))
+    }
+  }
+}
+
+test "a key counts only on a screen where the bench can be read" (
+  columns: Columns,
+  lines: Lines,
+  keys: Presses,
+) {
+  set_time_limit(120s)
+  var player = Player.new(:two_locks, (columns, lines))
+  for key in keys {
+    before = copy player.app
+    screen = player.press(assorted_key(key))
+    if not is_same_game(player.app, before) and player.app.dialog is none {
+      expect_bench_is_readable(screen, player.app.game.round.bench)
+    }
+  }
+}
+
+type Step = press(u8) | resize(Columns, Lines) | shrink_and_return(u8)
+type Steps = List<Step> where it.size <= 30
+
+test "a game goes on as if its terminal had never been too small" (steps: Steps) {
+  set_time_limit(120s)
+  var player = Player.new(), twin = Player.new(), size = (80, 24), twin_size = (80, 24)
+  expect player.fill_bench(50) == twin.fill_bench(50)
+  for step in steps {
+    match step {
+      :press(key) => {
+        _ = player.press(assorted_key(key))
+        if not is_too_small(size) { _ = twin.press(assorted_key(key)) }
+      }
+      :resize(columns, lines) => {
+        size = (columns, lines)
+        if not is_too_small(size) { twin_size = size }
+      }
+      :shrink_and_return(key) => _ = player.resize((120, 15), assorted_key(key))
+    }
+
+    (screen, twin_screen) = (player.resize(size), twin.resize(twin_size))
+    expect is_same_game(player.app, twin.app)
+      and player.session.has_quit() == twin.session.has_quit()
+    if is_too_small(size) {
+      // A tiny screen has as much of the message as fits.
+      shown = screen.replace("…", "").words().list().join("")
+      expect refusal(size).replace(" ", "").starts_with(shown)
+      expect size.0 < 20 or size.1 < 8 or unwrapped(screen) == refusal(size)
+    } else {
+      expect screen == twin_screen
+    }
+  }
+}
