@@ -1,9 +1,7 @@
 # Notes
 
 ## Open questions
-- **Should a small terminal be refused?** We draw what fits. Below 80 by 24, rows on the bench, a
-  long menu and the scorecard can be cut short, and the bench can have no room at all. The
-  alternative is to ask for a larger terminal until it's resized.
+None.
 
 ## Rules that must always hold
 1. **A right theory wins, and only a right one.** Right means that it sorts every possible row as
@@ -17,6 +15,9 @@
 8. **A phrase means what its English says,** in a theory and in a secret.
 9. **A level's hint is true of its secret.** Where it names a sort of phrase, such as likeness or
    variety, it means that entry in the menu.
+10. **Whenever the game takes a key as a move, the screen has room for the bench,** and every row
+    that it shows is whole.
+11. **Resizing, and pressing keys in a terminal that's too small, never change my game.**
 
 ## Other rules that a player would notice
 - The empty row isn't a row, so two theories that differ only there are the same.
@@ -37,4 +38,7 @@
 - Giving up shows the secret, and deals another on the same level. The level's score carries on.
 - The next secret is never the one that was just shown.
 - Giving up and quitting ask first. Ctrl-C, and `q` on the scorecard, don't.
+- A terminal that's too small drops Ctrl-Z along with the other keys. Once it's large enough again,
+  the bench is scrolled as if it had never been too small.
+- A terminal that reports no size is taken as 80 by 24.
 - Nothing is saved between runs.

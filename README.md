@@ -9,8 +9,11 @@ last.
     tmp/main                        # starts at level 1
     tmp/main --level 7 --seed 42    # starts later, and deals the same secrets each time
 
-It looks best in a terminal of at least 80 by 24. Every piece carries its color's initial, as in
-`R▲ B● Y■`, so you never have to tell colors apart, and it plays just as well with `NO_COLOR=1`.
+It needs a terminal of at least 80 columns by 20 lines, or 60 by 28. In a smaller one it says so, and
+takes no key but Ctrl-C. Your game waits as it was until you make the terminal larger.
+
+Every piece carries its color's initial, as in `R▲ B● Y■`, so you never have to tell colors apart,
+and it plays just as well with `NO_COLOR=1`.
 
 ## Playing
 | Where | Keys |
@@ -66,7 +69,7 @@ row's reverse if that fails. That the dealer always finds a secret is only teste
 - The keys and the screen. Every clause is typed from the menus. In random games, the columns, the
   notices and the score are compared with a player's notebook after each move. What's said of a
   theory is compared with its sentence as it's edited. Keys are tried as several terminals send
-  them, and the theory, its advice and the row being built on screens as narrow as 34 columns.
+  them, and the theory, its advice and the row being built on screens as narrow as 60 columns.
 - That the screen gives nothing away early. Games with different secrets and the same bench get the
   same keys, and have to look the same. package.stet lets only one module call each move, so no
   other can peek by playing a copy of the game. The ones that it lists still could.

@@ -1,4 +1,5 @@
 // The evidence, in a passing and a failing column.
+import bytes { encode_to, try_decode }
 import extra/term_ui as ui
 import extra/tui { Run, Style }
 import ./app { App }
@@ -25,16 +26,26 @@ pub fn show(app: App) {
   })
 }
 
+// A list forgets where it was scrolled to as soon as it isn't drawn, so this draws both in no room.
+pub fn keep_out_of_sight(app: App) {
+  ui.row(width: :fixed(0), height: :fixed(0), () => {
+    for passes in [true, false] { show_column(app, passes, is_in_sight: false) }
+  })
+}
+
 table title(passes: Bool) -> Str {
   true  => "✓ Passes"
   false => "✗ Fails"
 }
 
-fn show_column(app: App, passes: Bool) {
+fn show_column(app: App, passes: Bool, is_in_sight: Bool = true) {
   name = title(passes)
   bench = app.game.round.bench
   positions = List.filled_by(bench.size, at => at).filter(at => bench[at].passes == passes)
-  ui.panel(name, width: :fill, height: :fill, () => ui.with_size((width, height) => {
+  ui.panel(name, width: :fill, height: :fill, () => ui.with_size((columns, lines) => {
+    // For one pass after it comes back into sight, a column is still said to have no lines.
+    (width, height) = latest_size(if is_in_sight and lines > 0 { (columns, lines) } else { none })
+
     // A column that overflows first puts its rows side by side, and then scrolls. The space after
     // a line's last entry is left for the scroll bar.
     entry_width = tui.row_width(entry(app, 0))
@@ -51,6 +62,24 @@ fn show_column(app: App, passes: Bool) {
       ui.scroll_to(name, place / per_line)
     }
   }))
+}
+
+// Returns this size, or if there's none, the last one that the column had.
+fn latest_size(size: (Size, Size)?) -> (Size, Size) {
+  var latest: (Size, Size) = (0, 0)
+  ui.with_state(
+    "size",
+    "",
+    latest,
+    try_decode<(Size, Size)>,
+    encode_to<(Size, Size)>,
+    (edit kept) => {
+      kept = size else kept
+      latest = kept
+    },
+  )
+
+  latest
 }
 
 fn line(app: App, positions: [Int], per_line: Int) -> List<Run> {

@@ -13,6 +13,7 @@ import ./paint { accent, key_help, muted, run, small_row, strong }
 import ./pieces { longest_row }
 import ./round { Evidence }
 import ./rules { Rule }
+import ./terminal_size
 import ./theory_view
 
 // Every panel under the bench has this height, so the evidence never moves.
@@ -21,6 +22,16 @@ const panel_height = 10
 const round_help = [("g", "give up"), ("?", "help"), ("q", "quit")]
 
 pub fn show(edit app: App) {
+  ui.with_size((columns, lines) => if terminal_size.is_large_enough(columns, lines) {
+    // Just after a resize, one pass still has the old size. This keeps it from scrolling the bench.
+    ui.column(width: :fixed(columns), height: :fixed(lines), () => show_game(edit app))
+  } else {
+    terminal_size.show_refusal(columns, lines)
+    bench_view.keep_out_of_sight(app)
+  })
+}
+
+fn show_game(edit app: App) {
   header(app.game)
   if app.game.is_complete() { outcome_view.show_scorecard(app.game) } else { bench_view.show(app) }
   ui.column(padding: (1, 0), () => ui.styled_text(notice(app)))

@@ -189,8 +189,8 @@ test "every clause can be typed, on either side of a theory" {
 }
 
 test "every menu shows all of its choices, each with a key of its own" (clause: Clause) {
-  columns = each(80, 60)
-  var player = Player.new(size: (columns, 24))
+  (columns, lines) = each((80, 24), (60, 28))
+  var player = Player.new(size: (columns, lines))
   _ = player.press("{tab}{keys_for(:single(clause))}{home}")
   while player.app.editor.current() is not none {
     screen = player.press("")
@@ -365,7 +365,10 @@ test "the scorecard gives each level its own score and stars" {
 
 test "no keys upset the game, on a screen of any size" (choices: List<u8>, columns: u8, rows: u8) {
   set_time_limit(120s)
-  var player = Player.new(size: (Int(columns), Int(rows)))
+
+  // Most of the drawn sizes are too small to play in, so each is also tried on top of the least.
+  (least_columns, least_rows) = each((0, 0), (80, 20), (60, 28))
+  var player = Player.new(size: (least_columns + columns, least_rows + rows))
   _ = player.press("")
   for choice in choices {
     events = player.session.active_events()
@@ -377,16 +380,16 @@ test "no keys upset the game, on a screen of any size" (choices: List<u8>, colum
 }
 
 test "a narrow screen shows the whole row that's being built, in small pieces" {
-  var player = Player.new(size: (56, 24))
+  var player = Player.new(size: (60, 28))
   expect player.press("1239").contains("R● R▲ R■ Y■ __")
 }
 
 test "a narrow screen shows all of the fine print" {
-  var player = Player.new(size: (60, 24))
+  var player = Player.new(size: (60, 28))
   expect unwrapped(player.press("{tab}2")).contains(`"is" fails and "isn't" passes.`)
 }
 
-type Narrow = Int where 34 <= it < 80
+type Narrow = Int where 60 <= it < 80
 
 // Returns the words inside the theory's panel, above its menu.
 fn words_above_menu(screen: Str) -> Text {
@@ -413,7 +416,7 @@ test "a narrow screen shows every piece of the row that Enter would test" (
   row: Row,
   columns: Narrow,
 ) {
-  var player = Player.new(size: (columns, 24))
+  var player = Player.new(size: (columns, 28))
   screen = player.press(row_keys(row))
   (_, some(panel)) = screen.cut_text("Experiment") else panic("there's no experiment")
 
@@ -728,8 +731,13 @@ test "a question waits while the terminal is too small" {
   expect screen.contains("Give up and see the secret?") and screen.contains("Score 0")
 }
 
-type Columns = Int where 1 <= it <= 130
-type Lines = Int where 1 <= it <= 45
+// Drawn numbers lean small, so a size counts from 1 by 1, or from just under one of the limits.
+type AnySize { corner: u8, columns: u8, lines: u8 }
+
+fn AnySize.size(self) -> (Int, Int) {
+  (columns, lines) = [(1, 1), (59, 27), (79, 19)][@corner % 3]
+  (columns + @columns % 80, lines + @lines % 30)
+}
 
 // This is the ticket's rule, and is kept apart from the view's.
 fn is_too_small(size: (Int, Int)) -> Bool {
@@ -762,13 +770,9 @@ fn expect_bench_is_readable(screen: Str, bench: [Evidence]) {
   }
 }
 
-test "a key counts only on a screen where the bench can be read" (
-  columns: Columns,
-  lines: Lines,
-  keys: Presses,
-) {
+test "a key counts only on a screen where the bench can be read" (drawn: AnySize, keys: Presses) {
   set_time_limit(120s)
-  var player = Player.new(:two_locks, (columns, lines))
+  var player = Player.new(:two_locks, drawn.size())
   for key in keys {
     before = copy player.app
     screen = player.press(assorted_key(key))
@@ -778,8 +782,16 @@ test "a key counts only on a screen where the bench can be read" (
   }
 }
 
-type Step = press(u8) | resize(Columns, Lines) | shrink_and_return(u8)
+type Step = press(u8) | resize(AnySize) | shrink_and_return(u8)
 type Steps = List<Step> where it.size <= 30
+
+test "the bench is scrolled as it was, once the terminal is large enough again" {
+  var player = Player.new()
+  _ = player.fill_bench(60)
+  before = player.press(each("", page_up))
+  _ = player.resize(each((200, 15), (200, 19), (40, 24), (40, 60), (79, 27)), "{page_up}{page_up}")
+  expect player.resize((80, 24)) == before
+}
 
 test "a game goes on as if its terminal had never been too small" (steps: Steps) {
   set_time_limit(120s)
@@ -791,8 +803,8 @@ test "a game goes on as if its terminal had never been too small" (steps: Steps)
         _ = player.press(assorted_key(key))
         if not is_too_small(size) { _ = twin.press(assorted_key(key)) }
       }
-      :resize(columns, lines) => {
-        size = (columns, lines)
+      :resize(drawn) => {
+        size = drawn.size()
         if not is_too_small(size) { twin_size = size }
       }
       :shrink_and_return(key) => _ = player.resize((120, 15), assorted_key(key))
