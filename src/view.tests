@@ -823,3 +823,47 @@ test "a game goes on as if its terminal had never been too small" (steps: Steps)
     }
   }
 }
+
+// Wins the open round, and every level after it.
+fn Player.win_the_rest(edit self) -> Text {
+  loop {
+    screen = @press("{tab}{keys_for(peek(@app.game))}p")
+    if @app.game.is_complete() { return screen }
+    _ = @press("n")
+  }
+}
+
+// Adds 5 to the score each time, faster than the keys would.
+fn Player.give_up_often(edit self, times: Size) {
+  for _ in 0..times {
+    @app.give_up()
+    @app.start_next_round()
+  }
+}
+
+test "the scorecard and the last secret are whole in the smallest terminals" {
+  set_time_limit(120s)
+  var player = Player.with_seed(:roll_call, 5, each((80, 20), (60, 28)))
+  screen = unwrapped(player.win_the_rest())
+  for level in Level.all {
+    expect screen.contains("{level.number()} {level.title} 0 par {level.par} ★ ★ ★")
+  }
+
+  secret = player.app.game.round.revealed_secret() else panic("the game is over")
+  expect screen.contains("The secret: a row passes when {wording.sentence(secret)}.")
+}
+
+test "a long score cuts nothing off the header or the scorecard" {
+  set_time_limit(120s)
+  var player = Player.new(:likeness, (60, 28))
+  player.give_up_often(2000)
+  expect unwrapped(player.press("")).contains("Family Likeness Score 10000 Par 7 Total 10000")
+  _ = player.win_the_rest()
+  screen = unwrapped(player.resize(each((80, 20), (80, 24), (60, 28))))
+  expect screen.contains("4 Family Likeness 10000 par 7 ★ ☆ ☆")
+}
+
+test "a narrow bench marks a counterexample by its cost" {
+  var player = Player.new(size: (60, 28))
+  expect column(player.press("{tab}211bp"), false) == ["2 R▲ R● B● Y▲ given", "→3 B● (+2)"]
+}
