@@ -1,7 +1,8 @@
 // These tests type at the view, with no terminal, and read its screen.
+import ./app { Dialog }
 import ./english { read_against }
 import ./helpers { every_clause, peek, row_of, rows_of_size, rule_of }
-import ./menus { Choice, choices_of }
+import ./menus { Choice, Form, choices_of, form_of }
 import ./pieces { Color, Piece, Row, all_pieces }
 import ./rules { Clause, Joiner, Kind, Rule }
 import ./wording
@@ -866,4 +867,138 @@ test "a long score cuts nothing off the header or the scorecard" {
 test "a narrow bench marks a counterexample by its cost" {
   var player = Player.new(size: (60, 28))
   expect column(player.press("{tab}211bp"), false) == ["2 R▲ R● B● Y▲ given", "→3 B● (+2)"]
+}
+
+// Returns what's inside the box that has this title.
+fn inside_box(screen: Str, title: Str) -> Text {
+  lines = screen.lines()
+  top = lines.find_where(line => line.contains("╭ {title} ")) else panic("there's no such box")
+  (before, some(after)) = lines[top].cut_text("╭ {title} ") else panic("it's on this line")
+  first = before.char_count()
+  last = first + "╭ {title} {after.cut_text("╮").0}".char_count()
+  var text = ""
+  for line in lines[top + 1..] {
+    chars = line.char_list()
+    if chars[first] == '╰' { break }
+    for char in chars[first..=last] { text.push_char(char) }
+  }
+
+  text
+}
+
+table dialog_title(dialog: Dialog) -> Str {
+  :help    => "Guess the Secret Rule"
+  :give_up => "Give up and see the secret?"
+  :quit    => "Quit?"
+}
+
+// Returns the words of the open dialog, or else of the screen. They're sorted, so it doesn't matter
+// which column they're in. It leaves out the bench and the row that's being built, which are drawn
+// differently where there's more room.
+fn words_on(screen: Str, dialog: Dialog?) -> List<Text> {
+  var text = screen.lines().filter(line => not line.contains("││")).join(" ")
+  if dialog is some(open) {
+    text = inside_box(screen, dialog_title(open))
+  } else if text.cut_text("╭ Experiment") is (above, some(panel)) {
+    text = above + (panel.cut_text("Backspace").1 else panic("the desk has lost its keys"))
+  }
+
+  for mark in "│─╭╮╰╯".chars { text = text.replace("{mark}", " ") }
+  text.words().map(word => Text(word)).sorted()
+}
+
+// After these keys, the screen says all that it would in a very large terminal.
+fn Player.expect_nothing_is_cut(edit self, keys: Str) {
+  screen = @press(keys)
+  var roomy = Player { app: @app, session: ui.Session.new((160, 40)) }
+  expect words_on(screen, @app.dialog) == words_on(roomy.press(""), @app.dialog)
+  expect not screen.replace("a row passes when…", "").contains("…")
+  if @app.dialog is none and not @app.game.is_complete() {
+    expect_bench_is_readable(screen, @app.game.round.bench)
+  }
+}
+
+type Play = press(u8) | type_theory(Rule) | nearly_win(Piece) | win | fill_the_bench
+type Plays = List<Play> where it.size <= 20
+
+test "nothing is cut off in a terminal that's large enough" (
+  level: Level,
+  seed: u64,
+  wider: u8,
+  taller: u8,
+  plays: Plays,
+) {
+  set_time_limit(120s)
+  (columns, lines) = each((80, 20), (60, 28))
+  var player = Player.with_seed(level, seed, (columns + wider % 24, lines + taller % 6))
+  player.expect_nothing_is_cut("")
+  for play in plays {
+    is_open = player.app.game.round.status is :open and player.app.dialog is none
+    (to_theory, to_experiment) = if player.app.desk is :theory {
+      (home, tab)
+    } else {
+      (tab + home, "")
+    }
+
+    player.expect_nothing_is_cut(match play {
+      :press(key) => assorted_key(key)
+      _ if not is_open => "n"
+      :type_theory(theory) => to_theory + keys_for(theory)
+      :fill_the_bench => to_experiment + "123456789".chars.map(key => "{key}789{enter}").join("")
+      :nearly_win(piece) => "{to_theory}{keys_for(near_miss(peek(player.app.game), piece))}p"
+      :win => "{to_theory}{keys_for(peek(player.app.game))}p"
+    })
+  }
+}
+
+// Returns the clause of each form that takes the most room.
+fn longest_clauses() -> List<Clause> {
+  clauses = every_clause().sorted_by(clause => -wording.sentence(:single(clause)).size)
+  Form.all.filter_map(form => clauses.first_where(clause => form_of(clause.phrase) == form))
+}
+
+test "the longest theories leave room for the bench, beside every menu and dialog" {
+  set_time_limit(120s)
+  size = each((80, 20), (60, 28))
+  for clause in longest_clauses() {
+    var player = Player.new(:tangle, size)
+    player.expect_nothing_is_cut("12345{enter}{tab}{keys_for(:joined(clause, :just_one, clause))}p")
+    while player.app.editor.current() is not none { player.expect_nothing_is_cut(right) }
+    for keys in ["?", "?g", "nq"] { player.expect_nothing_is_cut(keys) }
+  }
+}
+
+// Returns the same rule in other words, and at least as many of them.
+fn reworded(secret: Rule) -> Rule {
+  yellow_triangle = Kind { color: :yellow, shape: :triangle }
+  always_true = Clause { phrase: :more(yellow_triangle, yellow_triangle), is_negated: true }
+  match secret {
+    :single(clause) =>
+      :joined(Clause { ..clause, is_negated: not clause.is_negated }, :just_one, always_true)
+    :joined(first, joiner, second) => :joined(second, joiner, first)
+  }
+}
+
+test "a long secret is whole, beside the same in the player's words" {
+  set_time_limit(120s)
+  level = each(Level.all)
+  seeds = List.filled_by(100, seed => u64(seed))
+  longest = seeds.max_by(seed => wording.sentence(peek(Game.new(level, seed))).size)
+  var player = Player.with_seed(level, longest else panic("there are seeds"), (80, 20))
+  player.expect_nothing_is_cut("{tab}{keys_for(reworded(peek(player.app.game)))}p")
+  expect player.resize((60, 28)).contains("In your words")
+  player.expect_nothing_is_cut("")
+}
+
+test "a whole game's scorecard is never cut off" {
+  set_time_limit(120s)
+  var player = Player.new(:roll_call)
+  _ = player.win_the_rest()
+  for columns in [60, 61, 79, 80, 81, 120] {
+    for lines in 20..=30 {
+      if is_too_small((columns, lines)) { continue }
+      _ = player.resize((columns, lines))
+      player.expect_nothing_is_cut("")
+    }
+  }
 }
