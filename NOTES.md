@@ -38,6 +38,9 @@ None.
 - Giving up shows the secret, and deals another on the same level. The level's score carries on.
 - The next secret is never the one that was just shown.
 - Giving up and quitting ask first. Ctrl-C, and `q` on the scorecard, don't.
+- In a terminal that's large enough, nothing is cut off, and the bench has at least two lines unless
+  the scorecard has taken its place. Under 80 columns, the scorecard is one list and not two halves.
+- Where the bench has no room for the word "counterexample", it says "(+2)".
 - A terminal that's too small drops Ctrl-Z along with the other keys. Once it's large enough again,
   the bench is scrolled as if it had never been too small.
 - A terminal that reports no size is taken as 80 by 24.

@@ -3,8 +3,10 @@ import bytes { encode_to, try_decode }
 import extra/term_ui as ui
 import extra/tui { Run, Style }
 import ./app { App }
+import ./game { counterexample_cost }
 import ./paint { accent, muted, run, small_piece }
 import ./pieces { longest_row }
+import ./round { Source }
 
 pub fn show(app: App) {
   ui.row(height: :fill, () => for passes in [true, false] { show_column(app, passes) })
@@ -50,9 +52,12 @@ fn show_column(app: App, passes: Bool, is_in_sight: Bool = true) {
     // a line's last entry is left for the scroll bar.
     entry_width = tui.row_width(entry(app, 0))
     per_line = if positions.size <= height { 1 } else { max(1, width / (entry_width + 1)) }
-    ui.scroll_list(name, positions.size.ceil_div(per_line), takes_focus: false, number => {
+    line_count = positions.size.ceil_div(per_line)
+    bar_width = if line_count > height { 1 } else { 0 }
+    room_for_source = if per_line > 1 { 0 } else { width - entry_width - bar_width }
+    ui.scroll_list(name, line_count, takes_focus: false, number => {
       ui.styled_text(
-        line(app, positions[number * per_line..].first_items(per_line), per_line),
+        line(app, positions[number * per_line..].first_items(per_line), room_for_source),
         wraps: false,
       )
     })
@@ -82,10 +87,18 @@ fn latest_size(size: (Size, Size)?) -> (Size, Size) {
   latest
 }
 
-fn line(app: App, positions: [Int], per_line: Int) -> List<Run> {
+fn line(app: App, positions: [Int], room_for_source: Int) -> List<Run> {
   runs = positions.map(at => entry(app, at)).join([run(" ")])
-  source = app.game.round.bench[positions[0]].source
-  if per_line > 1 or source is :experiment { runs } else { runs + [run("  {source.name}", muted)] }
+  labels = source_labels(app.game.round.bench[positions[0]].source)
+  label = labels.first_where(text => text.size <= room_for_source) else return runs
+  runs + [run(label, muted)]
+}
+
+// The ways to say where a row came from, the best first.
+table source_labels(source: Source) -> List<Text> {
+  :given          => ["  given"]
+  :experiment     => []
+  :counterexample => ["  counterexample", "  (+{counterexample_cost})"]
 }
 
 // All of a bench's entries are equally wide.

@@ -40,14 +40,18 @@ pub fn show(edit app: App, secret: Rule, height: Size) {
   if not game.is_complete() and ui.is_pressed(:char('n')) { app.start_next_round() }
 }
 
-pub fn show_scorecard(game: Game) {
+// The scorecard needs this many columns to put its levels in two halves, side by side.
+const columns_for_halves = 80
+
+pub fn show_scorecard(game: Game, columns: Size) {
   results = game.earlier + [game.current]
+  per_part = if columns < columns_for_halves { results.size } else { results.size.ceil_div(2) }
   ui.panel("Scorecard", height: :fill, padding: (1, 0), () => {
     ui.spacer()
     ui.row(
       gap: 2,
-      () => for half in results.chunks(results.size.ceil_div(2)) {
-        ui.column(width: :fill, () => for result in half { scorecard_line(result) })
+      () => for part in results.chunks(per_part) {
+        ui.column(width: :fill, () => for result in part { scorecard_line(result) })
       },
     )
 
@@ -61,10 +65,11 @@ pub fn show_scorecard(game: Game) {
   })
 }
 
+// A long score takes its room from the spaces on either side of it.
 fn scorecard_line(result: LevelScore) {
-  name = "{"{result.level.number()}".pad_start(2)} {result.level.title}".pad_end(20)
-  score = "{result.score}".pad_start(3)
-  par = " par {result.level.par}".pad_end(9)
+  name = "{"{result.level.number()}".pad_start(2)} {result.level.title} "
+  score = "{result.score}".pad_start(23 - name.size)
+  par = " par {result.level.par} ".pad_end(32 - name.size - score.size)
   ui.styled_text([run(name), run(score, strong), run(par, muted), stars(result)], wraps: false)
 }
 

@@ -19,24 +19,36 @@ import ./theory_view
 // Every panel under the bench has this height, so the evidence never moves.
 const panel_height = 10
 
+// In a short terminal, the last secret's panel gives up its blank lines to leave this many for the
+// header (2), the scorecard (8), the notice and the keys.
+const lines_beside_last_secret = 12
+
 const round_help = [("g", "give up"), ("?", "help"), ("q", "quit")]
 
 pub fn show(edit app: App) {
   ui.with_size((columns, lines) => if terminal_size.is_large_enough(columns, lines) {
     // Just after a resize, one pass still has the old size. This keeps it from scrolling the bench.
-    ui.column(width: :fixed(columns), height: :fixed(lines), () => show_game(edit app))
+    ui.column(width: :fixed(columns), height: :fixed(lines), () => {
+      show_game(edit app, columns, lines)
+    })
   } else {
     terminal_size.show_refusal(columns, lines)
     bench_view.keep_out_of_sight(app)
   })
 }
 
-fn show_game(edit app: App) {
-  header(app.game)
-  if app.game.is_complete() { outcome_view.show_scorecard(app.game) } else { bench_view.show(app) }
+fn show_game(edit app: App, columns: Size, lines: Size) {
+  header(app.game, columns)
+  if app.game.is_complete() {
+    outcome_view.show_scorecard(app.game, columns)
+  } else {
+    bench_view.show(app)
+  }
+
   ui.column(padding: (1, 0), () => ui.styled_text(notice(app)))
   if app.game.round.revealed_secret() is some(secret) {
-    outcome_view.show(edit app, secret, panel_height)
+    room = if app.game.is_complete() { lines - lines_beside_last_secret } else { panel_height }
+    outcome_view.show(edit app, secret, min(room, panel_height))
     key_help([("?", "help"), ("q", "quit")])
   } else {
     show_desk(edit app)
@@ -66,19 +78,18 @@ fn show_desk(edit app: App) {
   if ui.is_pressed(:char('g')) { app.dialog = :give_up }
 }
 
-fn header(game: Game) {
+fn header(game: Game, columns: Size) {
   level = game.current.level
-  ui.column(padding: (1, 0), () => {
-    ui.row(() => {
-      ui.styled_text(
-        [run("Level {level.number()}/{Level.all.size}  "), run(level.title, accent)],
-        wraps: false,
-      )
-      ui.spacer()
-      score = run("Score {game.current.score}", strong)
-      ui.styled_text([score, run("   Par {level.par}   Total {game.total_score()}")], wraps: false)
-    })
+  title: List<Run> = [run("Level {level.number()}/{Level.all.size}  "), run(level.title, accent)]
+  scores = [
+    run("Score {game.current.score}", strong),
+    run("   Par {level.par}   Total {game.total_score()}"),
+  ]
 
+  // The scores are at the right edge, or on a line of their own if they've grown too long.
+  gap = columns - 2 - tui.row_width(title + scores)
+  ui.column(padding: (1, 0), () => {
+    ui.styled_text(title + [run(if gap > 0 { " ".repeat(gap) } else { "\n" })] + scores)
     ui.text(level.hint, style: muted)
   })
 }
