@@ -335,6 +335,31 @@ test "a row can be copied from the bench, and reversed or varied" {
   expect player.press("{up}{down}{down}{enter}").contains("A row needs at least one piece")
 }
 
+test "going down past the newest row brings back the row that was being built" {
+  var player = Player.with_seed(:two_locks, 5)
+  screen = player.press("147{up}{up}{down}{down}{enter}")
+  expect screen.contains("\n R● B● Y● fails.\n") and screen.contains("Score 1")
+}
+
+test "the row that was being built comes back, even if the copy was changed" {
+  var player = Player.with_seed(:two_locks, 5)
+  before = player.press("147")
+  expect player.press("{up}9{down}") == before and written(player.app.draft) == "R● B● Y●"
+  expect player.press(down) == before
+}
+
+test "testing a copied row forgets the one that was being built" {
+  var player = Player.with_seed(:two_locks, 5)
+  expect player.press("147{up}{enter}").contains("That's row 2, so it's free: B▲ Y● fails.")
+  expect player.press("{up}{down}").contains("Score 0") and player.app.draft.is_empty()
+}
+
+test "the next round forgets the row that was being built" {
+  var player = Player.with_seed(:two_locks, 5)
+  _ = player.press("147{up}gyn{each(down, up + down)}")
+  expect player.app.draft.is_empty()
+}
+
 test "every level can be won with the menus' keys, and the scorecard adds them up" (seed: u16) {
   set_time_limit(120s)
   var player = Player.with_seed(:roll_call, seed)
