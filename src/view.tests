@@ -360,6 +360,55 @@ test "the next round forgets the row that was being built" {
   expect player.app.draft.is_empty()
 }
 
+type DeskMove = add(Piece) | remove | reverse | older | newer | submit | look_away | guess | give_up
+type DeskMoves = List<DeskMove> where it.size <= 40
+
+test "the desk keeps a row as a shell keeps a line" (moves: DeskMoves) {
+  set_time_limit(120s)
+  var player = Player.new(:two_locks)
+  _ = player.press("147")
+
+  // As in a shell, there's the player's own line, and perhaps a copy from the history in front of
+  // it.
+  var own: List<Piece> = row_of("rc bc yc"), copied = List<Piece>(), at: Int? = none
+  for move in moves {
+    history = player.app.game.round.bench.map(evidence => evidence.row)
+    edit line = if at is none { own } else { copied }
+    var is_forgotten = false
+    match move {
+      :add(piece) => if line.size < 5 { line.push(piece) }
+      :remove => _ = line.pop()
+      :reverse => line.reverse()
+      :submit => is_forgotten = not line.is_empty()
+      :give_up => is_forgotten = true
+      :older | :newer | :look_away | :guess => {}
+    }
+
+    if is_forgotten { (own, at) = ([], none) }
+    if (move is :older and at != 0) or (move is :newer and at is not none) {
+      next = (at else history.size) + if move is :older { -1 } else { 1 }
+      at = if next < history.size { next } else { none }
+      if at is not none { copied = copy history[next] }
+    }
+
+    _ = player.press(desk_keys(move))
+    expect player.app.draft == if at is none { own } else { copied }
+  }
+}
+
+// Each starts and ends at the desk for experiments. The guess is wrong, and may lengthen the bench.
+table desk_keys(move: DeskMove) -> Text {
+  :add(piece) => row_keys([piece])
+  :remove     => backspace
+  :reverse    => "r"
+  :older      => up
+  :newer      => down
+  :submit     => enter
+  :look_away  => "??gnqn{tab}{up}{down}{tab}"
+  :guess      => "{tab}{home}211bp{tab}"
+  :give_up    => "gyn"
+}
+
 test "every level can be won with the menus' keys, and the scorecard adds them up" (seed: u16) {
   set_time_limit(120s)
   var player = Player.with_seed(:roll_call, seed)
