@@ -24,6 +24,9 @@ None.
 - A round opens with one passing and one failing row, for free. If the passing row fails when it's
   reversed, that's the failing row.
 - Testing a row that's already on the bench points to it, and costs nothing.
+- Going down past the newest row brings back what was on the desk when Up was first pressed, even if
+  a copied row was changed since. Testing a row, or starting the next round, forgets it. Enter on an
+  empty desk tests nothing, so it doesn't.
 - A pointer comes before a new counterexample, even if a shorter row that isn't on the bench would
   also refute the theory.
 - A counterexample costs 2, or guessing would beat testing.

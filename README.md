@@ -18,7 +18,7 @@ and it plays just as well with `NO_COLOR=1`.
 ## Playing
 | Where | Keys |
 |-|-|
-| Experiment | `1` to `9` add a piece, Backspace removes one, and Enter tests the row. `r` reverses it, and ↑ ↓ copy a row from the bench. |
+| Experiment | `1` to `9` add a piece, Backspace removes one, and Enter tests the row. `r` reverses it, and ↑ ↓ copy a row from the bench. Going down past the newest brings back the row that you were building. |
 | Theory | Each menu shows its keys. ← → move between the words, and ↑ ↓ change one. `p` proposes the theory, and so does Enter after the last word. |
 | Both | Tab switches between them. Page Up and Page Down scroll the bench. `g` gives up, `?` helps and `q` quits. |
 
@@ -39,6 +39,9 @@ up adds 5. Finish a level within par for three stars, or within twice par for tw
 - The row and the theory that the workbench holds are the ones that get judged, and the answer comes
   back to it unchanged. It starts at the level that it's given, and building a row or switching
   desks never changes the game.
+- Stepping through the bench never loses the row that was being built, and stepping past the newest
+  row puts it back on the desk. While it's set aside in an open round, only testing a row loses it.
+  Testing a row and starting the next round both leave no row behind.
 - The bench records each row as the secret sorts it. No action on the workbench changes an open
   round's secret, or changes or loses one of its rows. The round doesn't give its secret out until
   it's won or given up.
@@ -70,6 +73,10 @@ row's reverse if that fails. That the dealer always finds a secret is only teste
   notices and the score are compared with a player's notebook after each move. What's said of a
   theory is compared with its sentence as it's edited. Keys are tried as several terminals send
   them, and the theory, its advice and the row being built on screens as narrow as 60 columns.
+- The terminal's size. Games are resized at random, and have to stay the same as a twin that never
+  saw a small terminal. At random sizes that are allowed, a screen has to have the same words as a
+  very large one, and a bench of two lines or more with every row whole. So do the longest theories,
+  a long secret of each level and the scorecard, at the smallest sizes.
 - That the screen gives nothing away early. Games with different secrets and the same bench get the
   same keys, and have to look the same. package.stet lets only one module call each move, so no
   other can peek by playing a copy of the game. The ones that it lists still could.
@@ -83,7 +90,8 @@ Nothing checks that the pars suit a person, or that each level is subtler than t
 ## The code
 In src/, rules.stet says what rules mean, search.stet compares two, and round.stet judges theories.
 levels.stet deals secrets and game.stet keeps score. menus.stet, editor.stet and wording.stet build
-a theory and put it into English. app.stet is the workbench's state, and view.stet draws it.
+a theory and put it into English. app.stet is the workbench's state, and view.stet draws it if
+terminal_size.stet says that there's room.
 
 meaning.stet and hints.stet say what phrases and hints promise, for the proofs. english.tests is the
 reader of sentences. Keep all three apart from the code that they check.

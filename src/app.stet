@@ -19,12 +19,14 @@ pub type Desk = experiment | theory
 
 pub type Dialog = help | give_up | quit
 
+// The draft was copied from this position on the bench, and the player's own row is waiting.
+data Recall { at: Size, set_aside: List<Piece> }
+
 pub type App {
   pub readonly game: Game,
   // The row that's being built.
   pub readonly draft: List<Piece> = [],
-  // The position on the bench that the draft was last copied from.
-  recalled: Size? = none,
+  recalled: Recall? = none,
   pub editor: Editor = Editor.new(),
   pub readonly desk: Desk = :experiment,
   pub readonly notice: Notice = :opening,
@@ -32,11 +34,24 @@ pub type App {
   pub readonly answer_count: Size = 0,
   pub dialog: Dialog? = none,
 }
-  claim @draft.size <= longest_row
+  claim @draft.size <= longest_row and own_row(@draft, @recalled).size <= longest_row
   claim if position_in(@notice) is some(at) { at < @game.round.bench.size }
   claim every method {
     @game.keeps_open_round(old @game) and @game.is_scored_since(old @game)
   }
+
+  // A row that's set aside is lost only by testing a row, or once the round is over.
+  claim every method {
+    if old @recalled is not none and old @game.round.status is :open {
+      own_row(@draft, @recalled) == own_row(old @draft, old @recalled)
+        or (@notice is :finding(_) and @answer_count > old @answer_count)
+    }
+  }
+
+// Returns the row that the player was building, whether it's on the desk or set aside.
+spec fn own_row(draft: List<Piece>, recalled: Recall?) -> List<Piece> {
+  if recalled is some(recall) { recall.set_aside } else { draft }
+}
 
 pub fn App.new(level: Level, seed: u64) -> App {
   claim result.game.current.level == level and result.game.total_score() == 0
@@ -87,16 +102,21 @@ pub fn App.reverse_draft(edit self) {
 }
 
 // Steps through the bench as through a shell's history, so that a row can be varied. One step past
-// the newest row is an empty draft.
+// the newest row is the player's own.
 pub fn App.recall(edit self, step: Int) {
   claim identical(@game, old @game)
+  claim own_row(@draft, @recalled) == own_row(old @draft, old @recalled)
+  claim if old @recalled is some(before) and before.at + step == @game.round.bench.size {
+    @recalled is none and @draft == before.set_aside
+  }
 
   bench = @game.round.bench
-  at = (@recalled else bench.size) + step
+  at = (@recalled?.at else bench.size) + step
   if at < 0 or at > bench.size { return }
 
-  @recalled = if at < bench.size { at } else { none }
-  @draft = if at < bench.size { bench[at].row } else { [] }
+  set_aside = @recalled?.set_aside else @draft
+  @draft = if at < bench.size { bench[at].row } else { set_aside }
+  @recalled = if at < bench.size { Recall { at, set_aside } } else { none }
 }
 
 pub fn App.test_draft(edit self) {
@@ -106,6 +126,8 @@ pub fn App.test_draft(edit self) {
   } else {
     @notice is :row_is_empty and @game.round == old @game.round
   }
+
+  claim if @notice is :finding(_) { @draft.is_empty() and @recalled is none }
 
   row = Row.of(@draft) else {
     @notice = :row_is_empty
@@ -136,6 +158,7 @@ pub fn App.give_up(edit self) {
 
 pub fn App.start_next_round(edit self) {
   claim identical(@game, (old @game).after_starting_next_round())
+  claim @draft.is_empty() and @recalled is none
 
   @game.start_next_round()
   self = App { game: @game }
