@@ -52,10 +52,8 @@ fn show_column(app: App, passes: Bool, is_in_sight: Bool = true) {
     // a line's last entry is left for the scroll bar.
     entry_width = tui.row_width(entry(app, 0))
     per_line = if positions.size <= height { 1 } else { max(1, width / (entry_width + 1)) }
-    line_count = positions.size.ceil_div(per_line)
-    bar_width = if line_count > height { 1 } else { 0 }
-    room_for_source = if per_line > 1 { 0 } else { width - entry_width - bar_width }
-    ui.scroll_list(name, line_count, takes_focus: false, number => {
+    room_for_source = if per_line > 1 { 0 } else { width - (entry_width + 1) }
+    ui.scroll_list(name, positions.size.ceil_div(per_line), takes_focus: false, number => {
       ui.styled_text(
         line(app, positions[number * per_line..].first_items(per_line), room_for_source),
         wraps: false,

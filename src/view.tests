@@ -1025,6 +1025,11 @@ test "nothing is cut off in a terminal that's large enough" (
   }
 }
 
+test "a counterexample's label is whole at every width" {
+  var player = Player.new(size: (each(60..=80), 28))
+  player.expect_nothing_is_cut("{tab}211bp")
+}
+
 // Returns the clause of each form that takes the most room.
 fn longest_clauses() -> List<Clause> {
   clauses = every_clause().sorted_by(clause => -wording.sentence(:single(clause)).size)
