@@ -836,7 +836,8 @@ fn is_same_game(a: App, b: App) -> Bool {
 fn expect_bench_is_readable(screen: Str, bench: [Evidence]) {
   expect screen.lines().count(line => line.contains("││")) >= 2
   for line in column(screen, true) + column(screen, false) {
-    words = line.replace("→", "").words().list()
+    // The scroll bar can touch a line's last piece.
+    words = line.replace("→", "").replace("┃", "").words().list()
     for at, word in words {
       number = word.to_int() else continue
       pieces = words[at + 1..].filter(later => all_pieces.any(piece => later == written([piece])))
@@ -1028,6 +1029,13 @@ test "nothing is cut off in a terminal that's large enough" (
 test "a counterexample's label is whole at every width" {
   var player = Player.new(size: (each(60..=80), 28))
   player.expect_nothing_is_cut("{tab}211bp")
+}
+
+test "a bench that scrolls has every row whole, in the smallest terminals" {
+  set_time_limit(120s)
+  var player = Player.new(size: each((80, 20), (60, 28)))
+  _ = player.fill_bench(each(30, 120))
+  for keys in ["", page_up, page_up, "{tab}211"] { player.expect_nothing_is_cut(keys) }
 }
 
 // Returns the clause of each form that takes the most room.
