@@ -1,7 +1,11 @@
 # Notes
 
 ## Open questions
-None.
+1. **Should `--new` rescue what it can of damaged bests?** The ticket says that it "starts afresh", and
+   also that a best never gets worse. For now the bests start empty. If I then keep my unfinished
+   game, the levels that it has won count again.
+2. **What should happen to a save that's damaged while I'm playing?** For now it's left as it is, and
+   the screen says "Not saved" until it's moved away or put back.
 
 ## Rules that must always hold
 1. **A right theory wins, and only a right one.** Right means that it sorts every possible row as
@@ -18,6 +22,12 @@ None.
 10. **Whenever the game takes a key as a move, the screen has room for the bench,** and every row
     that it shows is whole.
 11. **Resizing, and pressing keys in a terminal that's too small, never change my game.**
+12. **Stopping and resuming, however I stop, never changes my game.** So long as saving works, I get
+    the same secrets, evidence and scores as in one sitting.
+13. **A best is a score that I really won with, and it never gets worse.**
+14. **A damaged save is never played or overwritten,** and a save that fails leaves the last good one
+    whole.
+15. **Practice never reads or changes anything saved.**
 
 ## Other rules that a player would notice
 - The empty row isn't a row, so two theories that differ only there are the same.
@@ -47,4 +57,17 @@ None.
 - A terminal that's too small drops Ctrl-Z along with the other keys. Once it's large enough again,
   the bench is scrolled as if it had never been too small.
 - A terminal that reports no size is taken as 80 by 24.
-- Nothing is saved between runs.
+- A resumed game has no dialog open and no row marked, and its bench is scrolled to the top.
+- Pressing `q` saves before it asks, so the quit dialog tells of that save. Closing the terminal and
+  SIGTERM save the desk too. If the last save fails, standard error says why.
+- A game is unfinished until it reaches the scorecard, even if I've made no move in it.
+- A start that finds no terminal saves no game.
+- `--level 1` is practice too. Practice never says "Not saved", and keeps its own quit dialog.
+- A game begun with `--new --level N` sets its levels' bests. Only the level's line speaks of a best,
+  and not the scorecard's line for the whole game.
+- Damaged bests stop a start with no options, even of a game that can't set any. A damaged game
+  doesn't stop `--scores`.
+- A folder that can't be made or reached is nowhere to save, and has no bests. A file in it that
+  can't be read is a damaged save.
+- A window that had nowhere to save starts saving once it can, but never over a game that another
+  window has saved in the meantime.
