@@ -1,4 +1,5 @@
 // The state of the workbench, and what the player can do to it. It knows nothing about the screen.
+import bytes { Bytes }
 import ./editor { Editor }
 import ./game { Game }
 import ./levels { Level }
@@ -8,6 +9,7 @@ import ./round { Finding, Verdict }
 // The game's answer to the last thing that the player did.
 pub type Notice =
   | opening
+  | welcome_back
   | row_is_empty
   | row_is_full
   | finding(Finding)
@@ -59,6 +61,43 @@ pub fn App.new(level: Level, seed: u64) -> App {
   App { game: Game.new(level, seed) }
 }
 
+// The part of the workbench that outlasts a sitting.
+pub type Snapshot {
+  pub readonly game: Game,
+  draft: List<Piece>,
+  recalled: Recall?,
+  editor: Editor,
+  desk: Desk,
+}
+  claim @draft.size <= longest_row and own_row(@draft, @recalled).size <= longest_row
+
+pub Snapshot is Bytes
+
+pub fn App.snapshot(self) -> Snapshot {
+  Snapshot { game: @game, draft: @draft, recalled: @recalled, editor: @editor, desk: @desk }
+}
+
+pub fn App.resume(take snapshot: Snapshot) -> App {
+  Snapshot { game, draft, recalled, editor, desk } = take snapshot
+  notice: Notice = match game.round.status {
+    :open => :welcome_back
+    :won => :verdict(:win)
+    :given_up => :gave_up
+  }
+
+  App { game, draft, recalled, editor, desk, notice }
+}
+
+// Resuming changes nothing but what the game last said, and the dialog that was open.
+pub proof fn resuming_changes_nothing(app: App) {
+  claim is_same_workbench(App.resume(app.snapshot()), app)
+}
+
+spec fn is_same_workbench(a: App, b: App) -> Bool {
+  identical(a.game, b.game)
+    and (a.draft, a.recalled, a.editor, a.desk) == (b.draft, b.recalled, b.editor, b.desk)
+}
+
 // Returns the position on the bench of the row that the notice is about.
 pub fn App.marked(self) -> Size? { position_in(@notice) }
 
@@ -66,7 +105,7 @@ fn position_in(notice: Notice) -> Size? {
   match notice {
     :finding(:new(at)) | :finding(:known(at)) => at
     :verdict(:refuted_by(at)) | :verdict(:counterexample(at)) => at
-    :opening | :row_is_empty | :row_is_full | :verdict(:win) | :gave_up => none
+    :opening | :welcome_back | :row_is_empty | :row_is_full | :verdict(:win) | :gave_up => none
   }
 }
 

@@ -1,5 +1,6 @@
 // The theory that the player is putting together. Every blank always holds something, so it can be
 // proposed at any time, and a wrong theory can be mended one word at a time.
+import bytes { Bytes }
 import ./menus { Choice, choices_of, filled, first_draft }
 import ./rules { Clause, Joiner, Rule }
 
@@ -11,6 +12,8 @@ pub type Editor {
   // A position in `blanks`, or their count once the player has been through them all.
   pub readonly cursor: Size = 0,
 }
+
+pub Editor is Bytes
 
 pub fn Editor.new() -> Editor { Editor {} }
 

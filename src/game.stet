@@ -1,4 +1,5 @@
 // A run through the levels, and its score. As in golf, a lower score is better.
+import bytes { Bytes }
 import random { Rng }
 import ./levels { Level }
 import ./pieces { Row }
@@ -39,6 +40,8 @@ pub type Game {
   // The bench begins with the opening riddle.
   claim @round.bench.size >= 2 and @round.bench[0].passes and not @round.bench[1].passes
   claim every method { @keeps_open_round(old self) and @is_scored_since(old self) }
+
+pub Game is Bytes
 
 // A round that was open still has its level, its secret and all of its evidence.
 pub spec fn Game.keeps_open_round(self, before: Game) -> Bool {

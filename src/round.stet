@@ -1,5 +1,6 @@
 // One secret, the evidence about it, and the verdict on each theory. The secret is private to this
 // module, so the screen can't show it early.
+import bytes { Bytes }
 import ./pieces { Row }
 import ./rules { Rule }
 import ./search { are_equivalent, is_shortest_difference, shortest_difference }
@@ -19,6 +20,8 @@ pub type Round { secret: Rule, pub readonly bench: List<Evidence>, pub readonly 
   claim every evidence in @bench { evidence.passes == @secret.passes(evidence.row) }
   // The secret stays fixed, and evidence is never changed or removed.
   claim every method { @secret == old @secret and @bench.starts_with(old @bench) }
+
+pub Round is Bytes
 
 pub fn Round.new(secret: Rule, given: [Row]) -> Round {
   claim result.secret == secret and result.status is :open

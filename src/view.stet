@@ -102,6 +102,7 @@ fn notice(app: App) -> List<Run> {
       + [run("pass, when ")]
       + small_row(bench[1].row)
       + [run("fails?")]
+    :welcome_back => [run("Welcome back.")]
     :row_is_empty => [run("A row needs at least one piece. The keys 1 to 9 add them.")]
     :row_is_full => [run("A row has at most {longest_row} pieces.")]
     :finding(:new(at)) => outcome(bench[at]) + [run(".")]

@@ -5,6 +5,7 @@ import ./helpers { every_clause, peek, row_of, rows_of_size, rule_of }
 import ./menus { Choice, Form, choices_of, form_of }
 import ./pieces { Color, Piece, Row, all_pieces }
 import ./rules { Clause, Joiner, Kind, Rule }
+import ./save_format { SavedGame }
 import ./wording
 
 const enter = "\r"
@@ -1088,4 +1089,25 @@ test "a whole game's scorecard is never cut off" {
       player.expect_nothing_is_cut("")
     }
   }
+}
+
+// Returns a player who has come back to this game in a new terminal.
+fn Player.resumed(self) -> Player {
+  contents = save_format.encode(SavedGame { workbench: @app.snapshot() })
+  saved = save_format.decode<SavedGame>(contents) else panic("it didn't read back")
+  Player { app: App.resume(saved.workbench), session: ui.Session.new((80, 24)) }
+}
+
+test "an open round resumes with a welcome, and without its dialog" {
+  var player = Player.new()
+  _ = player.press("244{enter}q")
+  screen = player.resumed().press("")
+  expect screen.contains("\n Welcome back.\n") and not screen.contains("Quit?")
+  expect column(screen, false) == ["2 R▲ R● B● Y▲ given", "3 R▲ B● B●"]
+}
+
+test "a round that was over looks the same after resuming" {
+  var player = Player.new()
+  screen = player.press(each("gy", "{tab}221t2221a{enter}"))
+  expect screen.contains("The secret:") and player.resumed().press("") == screen
 }
