@@ -1,0 +1,96 @@
+// The folder that holds the saves. Only the window that has its lock changes what's in it.
+import io
+import settings
+import ./save_format { SavedGame }
+
+pub type SaveFile = game
+
+// This save has been cut short or changed, or can't be read.
+pub data Damaged { file: SaveFile, path: Text, problem: Text }
+
+pub type Obstacle = no_home | other_window | other_game
+
+// The screen copies its state at each key, and a lock can't be copied, so it's kept apart.
+pub shared port WindowLock = LockHolder { keep, is_held }
+
+pub type LockHolder { lock: io.Lock? = none }
+
+fn LockHolder.keep(edit self, take lock: io.Lock) { @lock = lock }
+
+fn LockHolder.is_held(self) -> Bool { @lock is not none }
+
+default WindowLock = LockHolder {}
+
+pub type SaveFolder {
+  // This is none if the environment names no place for it.
+  path: Path?,
+  // What the saved game may hold, if only this window has changed it. That's more than one thing
+  // after a failure, since a save that fails may still have replaced the file.
+  known_games: List<List<u8>> = [],
+}
+
+pub fn SaveFolder.new() -> SaveFolder {
+  path =
+    settings.path("XDG_STATE_HOME/secret-rule") else settings.path("HOME/.local/state/secret-rule")
+  SaveFolder { path }
+}
+
+// Makes the folder if it's missing, and keeps other windows out until the program ends.
+// Each save does this again, in case the folder has been removed, or has come within reach.
+pub fn SaveFolder.hold(self) {
+  folder = @path else fail Obstacle.no_home
+  if not io.exists(folder) { io.make_folders(folder) }
+  lock = io.lock("{folder}/", 0s) catch io.Error { reason: :busy, .. } {
+    // This window's own lock keeps it out too.
+    if not WindowLock.is_held() { fail Obstacle.other_window }
+    return
+  }
+
+  WindowLock.keep(lock)
+}
+
+pub fn SaveFolder.load_game(edit self) -> SavedGame? {
+  contents = try @read(:game)
+  saved = save_format.decode<SavedGame>(contents) else fail @damaged(:game)
+  @known_games = [contents]
+  saved
+}
+
+// It leaves a game that this window hasn't loaded or saved, which is damaged or another window's.
+pub fn SaveFolder.save_game(edit self, saved: SavedGame) {
+  @hold()
+  found = @read(:game)
+  if found is some(game) and not @known_games.has(game) { fail Obstacle.other_game }
+
+  contents = save_format.encode(saved)
+  @known_games = if found is some(game) { [game, contents] } else { [contents] }
+  io.save(@path_of(:game), contents)
+}
+
+// Returns none if there's no such save.
+fn SaveFolder.read(self, file: SaveFile) -> List<u8>? {
+  folder = try @path
+  io.read(@path_of(file)) catch e {
+    if e.reason is :missing | :not_folder or is_out_of_reach(folder) { return none }
+    fail @damaged(file, "can't be read ({e.reason})")
+  }
+}
+
+// Such a folder is nowhere to save, and not a damaged save, which `--new` would have to move.
+fn is_out_of_reach(folder: Path) -> Bool {
+  _ = io.stat(folder) catch e { return e.reason is :denied | :invalid }
+  false
+}
+
+fn SaveFolder.damaged(
+  self,
+  file: SaveFile,
+  problem: Str = "has been cut short or changed",
+) -> Damaged {
+  Damaged { file, path: @path_of(file).display(), problem }
+}
+
+fn SaveFolder.path_of(self, file: SaveFile) -> Path {
+  folder = @path else panic("only a folder that has a place has files")
+  "{folder}/{file.name}.save"
+}

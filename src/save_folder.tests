@@ -1,0 +1,106 @@
+import file_details
+import system { FakeDisk, FakeEnv }
+import ./app { App }
+
+with Env = FakeEnv { vars: Map.of_pairs([("XDG_STATE_HOME", "/state")]) },
+  Fs, Disk, FileInfo, FileControl = FakeDisk.new()
+
+const game_path = "/state/secret-rule/game.save"
+
+fn game_of(seed: u64) -> SavedGame { SavedGame { workbench: App.new(:places, seed).snapshot() } }
+
+fn holds_game(seed: u64) -> Bool { Fs.files.get(game_path) == save_format.encode(game_of(seed)) }
+
+test "the folder is under XDG_STATE_HOME, or else under the home folder" {
+  Env.vars["HOME"] = "/home/ann"
+  var folder = SaveFolder.new()
+  folder.save_game(game_of(1))
+  expect Fs.files.keys() == [game_path]
+
+  if each(true, false) {
+    Env.vars["XDG_STATE_HOME"] = ""
+  } else {
+    _ = Env.vars.swap_remove("XDG_STATE_HOME")
+  }
+
+  folder = SaveFolder.new()
+  folder.save_game(game_of(1))
+  expect Fs.files.has("/home/ann/.local/state/secret-rule/game.save")
+}
+
+test "with no home there's no saved game, and nowhere to save" {
+  Env.vars.clear()
+  var folder = SaveFolder.new()
+  expect folder.load_game() is none
+  expect folder.save_game(game_of(1)) fails Obstacle.no_home
+}
+
+test "only one window has the folder at a time" {
+  var first = SaveFolder.new(), second = SaveFolder.new()
+  with WindowLock = LockHolder {} {
+    first.hold()
+    first.hold()
+    with WindowLock = LockHolder {} {
+      expect second.hold() fails Obstacle.other_window
+      expect second.save_game(game_of(2)) fails Obstacle.other_window
+    }
+  }
+
+  second.hold()
+}
+
+test "a folder that was removed is made again, and locked" {
+  var folder = SaveFolder.new()
+  folder.save_game(game_of(1))
+  io.remove_tree("/state")
+  folder.save_game(game_of(2))
+  expect holds_game(2)
+  with WindowLock = LockHolder {} { expect SaveFolder.new().hold() fails Obstacle.other_window }
+}
+
+test "a window that had nowhere to save starts saving, but not over another's game" {
+  io.save("/state", "a file is in the way")
+  var late = SaveFolder.new()
+  expect late.load_game() is none
+  expect late.save_game(game_of(1)) fails io.Error { .. }
+
+  io.remove("/state")
+  var other = SaveFolder.new()
+  with WindowLock = LockHolder {} { other.save_game(game_of(2)) }
+  expect late.save_game(game_of(1)) fails Obstacle.other_game
+  expect holds_game(2)
+
+  io.remove("/state/secret-rule/game.save")
+  late.save_game(game_of(1))
+  expect holds_game(1)
+}
+
+test "a save that's damaged during play isn't overwritten" {
+  var folder = SaveFolder.new()
+  folder.save_game(game_of(1))
+  io.save("/state/secret-rule/game.save", "scribble")
+  expect folder.save_game(game_of(2)) fails Obstacle.other_game
+  expect folder.load_game() fails Damaged { file: :game, path: "/state/secret-rule/game.save", .. }
+  expect Fs.files[game_path] == "scribble".bytes
+}
+
+test "a save that can't be read is damaged, but a folder that can't be reached has none" {
+  var folder = SaveFolder.new()
+  folder.save_game(game_of(1))
+  file_details.chmod("/state/secret-rule/game.save", 0)
+  expect folder.load_game() fails Damaged { file: :game, .. }
+  file_details.chmod("/state", 0)
+  expect folder.load_game() is none
+}
+
+test "whichever step of a save fails, a whole game is left, and the next save works" {
+  var folder = SaveFolder.new()
+  folder.save_game(game_of(1))
+  Fs.failing_changes = [Fs.changes_tried + each(0..8)]
+  folder.save_game(game_of(2)) catch _ {}
+  expect holds_game(1) or holds_game(2)
+
+  Fs.failing_changes = []
+  folder.save_game(game_of(3))
+  expect holds_game(3)
+}
