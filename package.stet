@@ -3,9 +3,12 @@ stet 55 sha384:26ddffcae810c9e652173bd82c143449b901fbec22662ef3d37be99e9c436ea6b
 // All that this program may access. If its code needs more, stet check says what to add.
 limits src/main.stet
   may run nothing
+  may edit $XDG_STATE_HOME/secret-rule, $HOME/.local/state/secret-rule
+  only src/save_folder may use files
   // A copy of the game would give its secret away, by being given up or by judging rows and
   // theories for free. So each move has one path from its key to the round.
   only src/main may use src/app.App.new
+  only src/sitting may use src/app.App.snapshot, src/app.App.resume
   only src/experiment_view may use src/app.App.test_draft
   only src/theory_view may use src/app.App.propose
   only src/dialogs may use src/app.App.give_up

@@ -1,27 +1,29 @@
 // The help, and the questions that come before a key that can't be undone.
 import extra/term_ui as ui
-import ./app { App, Dialog }
-import ./game { counterexample_cost, giving_up_cost }
+import ./app { App, Dialog, Saving }
+import ./game { Game, counterexample_cost, giving_up_cost }
 import ./paint { key_help, run, small_piece }
 import ./pieces { Piece, longest_row }
 
-pub fn show(edit app: App, dialog: Dialog) {
+pub fn show(edit app: App, dialog: Dialog, saving: Saving) {
   match dialog {
     :help => show_help(edit app)
     :give_up => {
       cost = "It adds {giving_up_cost} to your score, and you'll get a new secret on this level."
       if confirm(edit app, "Give up and see the secret?", cost) { app.give_up() }
     }
-    :quit => {
-      level = app.game.current.level
-      unsolved = if app.game.round.status is :won and level.next() is some(next) {
-        next
-      } else {
-        level
-      }
+    :quit => if confirm(edit app, "Quit?", way_back(app.game, saving)) { ui.quit() }
+  }
+}
 
-      way_back = "Your score isn't saved. To come back to where you are, start with --level {unsolved.number()}."
-      if confirm(edit app, "Quit?", way_back) { ui.quit() }
+fn way_back(game: Game, saving: Saving) -> Text {
+  match saving {
+    :saved => "Your game is saved."
+    :not_saved => "Your game isn't saved."
+    :practice => {
+      level = game.current.level
+      unsolved = if game.round.status is :won and level.next() is some(next) { next } else { level }
+      "Your score isn't saved. To come back to where you are, start with --level {unsolved.number()}."
     }
   }
 }

@@ -3,7 +3,7 @@ import bytes { Bytes }
 import random { Rng }
 import ./levels { Level }
 import ./pieces { Row }
-import ./round { Finding, Round, Verdict }
+import ./round { Finding, Round, Status, Verdict }
 import ./rules { Rule }
 import ./search { are_equivalent, shortest_difference }
 
@@ -40,6 +40,10 @@ pub type Game {
   // The bench begins with the opening riddle.
   claim @round.bench.size >= 2 and @round.bench[0].passes and not @round.bench[1].passes
   claim every method { @keeps_open_round(old self) and @is_scored_since(old self) }
+  // No move can go unnoticed by whatever saves the game.
+  claim every method {
+    identical(self, old self) or @progress() != (old self).progress()
+  }
 
 pub Game is Bytes
 
@@ -75,6 +79,10 @@ pub fn Game.new(level: Level, seed: u64) -> Game {
 }
 
 pub fn Game.total_score(self) -> Int { @earlier.sum(past => past.score) + @current.score }
+
+pub data Progress { current: LevelScore, status: Status }
+
+pub fn Game.progress(self) -> Progress { Progress { current: @current, status: @round.status } }
 
 pub fn Game.is_complete(self) -> Bool { @round.status is :won and @current.level.next() is none }
 

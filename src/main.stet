@@ -8,14 +8,16 @@ import terminal
 import extra/term_ui as ui
 import ./app { App }
 import ./levels { Level }
-import ./view
+import ./save_folder { Damaged }
+import ./sitting { InUse, Sitting }
 
 type LevelNumber = Int where 1 <= it <= Level.all.size
 
 // Test rows of colored shapes against a secret rule, and then propose a theory of it.
+// With no options, it resumes your saved game. --level or --seed is practice, which isn't saved.
 data Options {
-  level: LevelNumber = 1,  // the level to start at
-  seed: u64?,              // deals the same secrets each time
+  level: LevelNumber?,  // the level to start at
+  seed: u64?,           // deals the same secrets each time
 }
 
 Options is cli.Cli { level as "--level N", seed as "--seed N" }
@@ -24,10 +26,10 @@ Options is cli.Cli { level as "--level N", seed as "--seed N" }
 const time_to_stop = 5s
 
 // Takes over the terminal, runs the view until it ends, and then puts the terminal back.
-fn run_on_screen(edit app: App) -> ui.Ending {
+fn run_on_screen(edit sitting: Sitting) -> ui.Ending {
   (ending, received) = terminal.full_screen(time_to_stop, screen => with ScreenIo = screen.io() {
-    ui.run(edit app, (edit draft, edit provider) => with ui.View = edit provider {
-      view.show(edit draft)
+    ui.run(edit sitting, (edit draft, edit provider) => with ui.View = edit provider {
+      draft.show()
     })
   })
 
@@ -36,14 +38,35 @@ fn run_on_screen(edit app: App) -> ui.Ending {
   ending
 }
 
+fn finish(edit sitting: Sitting) {
+  sitting.close()
+  if sitting.failure is some(reason) { io.print_error("Your game isn't saved: {reason}") }
+}
+
+fn begin(options: Options) -> Sitting {
+  seed = options.seed else Random.bytes(8).load_le64(0)
+  fresh = App.new(Level.all[(options.level else 1) - 1], seed)
+  is_practice = options.level is not none or options.seed is not none
+  if is_practice { Sitting.practice(fresh) } else { Sitting.open(fresh) }
+}
+
 fn main() -> u8 {
   options = cli.read<Options>("secret-rule") catch e { return cli.report(e) }
-  seed = options.seed else Random.bytes(8).load_le64(0)
-  var app = App.new(Level.all[options.level - 1], seed)
-  ending = run_on_screen(edit app) catch e {
+  var sitting = begin(options) catch e {
+    io.print_error(match e {
+      InUse(_) => "The saved game is open in another window."
+      Damaged(damaged) => "secret-rule: {damaged}."
+    })
+
+    return 1
+  }
+
+  ending = run_on_screen(edit sitting) catch e {
+    finish(edit sitting)
     return io.report(1, "secret-rule: can't use the terminal: {e}")
   }
 
+  finish(edit sitting)
   match ending {
     :quit => 0
     :interrupted => 130  // as a shell reports Ctrl-C

@@ -7,6 +7,7 @@ import ./pieces { Color, Piece, Shape, all_pieces }
 pub const muted = Style { dim: true }
 pub const strong = Style { bold: true }
 pub const accent = Style { color: :cyan, bold: true }
+pub const alarm = Style { bold: true, reverse: true }
 
 pub fn run(text: Str, style: Style = Style {}) -> Run { Run { text, style } }
 
@@ -71,9 +72,8 @@ pub fn draw_large(edit frame: Frame, column: Int, row: Int, slot: Piece?) {
   frame.put(column + (large_width - name.size) / 2, row + lines.size, name, style)
 }
 
-pub fn key_help(keys: [(Str, Str)]) {
-  ui.styled_text(keys.flat_map(((key, action)) => [
-    run(" {key}", accent),
-    run(" {action} ", muted),
-  ]))
+pub fn key_help(keys: [(Str, Str)]) { ui.styled_text(key_runs(keys)) }
+
+pub fn key_runs(keys: [(Str, Str)]) -> List<Run> {
+  keys.flat_map(((key, action)) => [run(" {key}", accent), run(" {action} ", muted)])
 }

@@ -8,7 +8,20 @@ pub type SaveFile = game
 // This save has been cut short or changed, or can't be read.
 pub data Damaged { file: SaveFile, path: Text, problem: Text }
 
-pub type Obstacle = no_home | other_window | other_game
+pub Damaged is Shown {
+  fn text(self) -> Text { "{@path} {@problem}" }
+}
+
+// Why there can be no save, when the disk isn't at fault.
+pub table Obstacle | reason: Str {
+  no_home          | "neither XDG_STATE_HOME nor HOME names a folder"
+  other_window     | "another window has the saved game"
+  other_game       | "something else has changed the saved game"
+}
+
+pub Obstacle is Shown {
+  fn text(self) -> Text { @reason }
+}
 
 // The screen copies its state at each key, and a lock can't be copied, so it's kept apart.
 pub shared port WindowLock = LockHolder { keep, is_held }
@@ -22,7 +35,7 @@ fn LockHolder.is_held(self) -> Bool { @lock is not none }
 default WindowLock = LockHolder {}
 
 pub type SaveFolder {
-  // This is none if the environment names no place for it.
+  // This is none if the environment names no usable place for it.
   path: Path?,
   // What the saved game may hold, if only this window has changed it. That's more than one thing
   // after a failure, since a save that fails may still have replaced the file.
@@ -30,9 +43,11 @@ pub type SaveFolder {
 }
 
 pub fn SaveFolder.new() -> SaveFolder {
-  path =
-    settings.path("XDG_STATE_HOME/secret-rule") else settings.path("HOME/.local/state/secret-rule")
-  SaveFolder { path }
+  SaveFolder { path: location() catch _ { none } }
+}
+
+fn location() -> Path? {
+  settings.path("XDG_STATE_HOME/secret-rule") else settings.path("HOME/.local/state/secret-rule")
 }
 
 // Makes the folder if it's missing, and keeps other windows out until the program ends.

@@ -2,14 +2,14 @@
 // as `if ui.is_pressed(…)`.
 import extra/term_ui as ui
 import extra/tui { Run }
-import ./app { App }
+import ./app { App, Saving }
 import ./bench_view
 import ./dialogs
 import ./experiment_view
 import ./game { Game, counterexample_cost, giving_up_cost }
 import ./levels { Level }
 import ./outcome_view
-import ./paint { accent, key_help, muted, run, small_row, strong }
+import ./paint { accent, alarm, key_help, key_runs, muted, run, small_row, strong }
 import ./pieces { longest_row }
 import ./round { Evidence }
 import ./rules { Rule }
@@ -25,11 +25,11 @@ const lines_beside_last_secret = 12
 
 const round_help = [("g", "give up"), ("?", "help"), ("q", "quit")]
 
-pub fn show(edit app: App) {
+pub fn show(edit app: App, saving: Saving) {
   ui.with_size((columns, lines) => if terminal_size.is_large_enough(columns, lines) {
     // Just after a resize, one pass still has the old size. This keeps it from scrolling the bench.
     ui.column(width: :fixed(columns), height: :fixed(lines), () => {
-      show_game(edit app, columns, lines)
+      show_game(edit app, saving, columns, lines)
     })
   } else {
     terminal_size.show_refusal(columns, lines)
@@ -37,7 +37,7 @@ pub fn show(edit app: App) {
   })
 }
 
-fn show_game(edit app: App, columns: Size, lines: Size) {
+fn show_game(edit app: App, saving: Saving, columns: Size, lines: Size) {
   header(app.game, columns)
   if app.game.is_complete() {
     outcome_view.show_scorecard(app.game, columns)
@@ -49,9 +49,9 @@ fn show_game(edit app: App, columns: Size, lines: Size) {
   if app.game.round.revealed_secret() is some(secret) {
     room = if app.game.is_complete() { lines - lines_beside_last_secret } else { panel_height }
     outcome_view.show(edit app, secret, min(room, panel_height))
-    key_help([("?", "help"), ("q", "quit")])
+    footer([("?", "help"), ("q", "quit")], saving, columns)
   } else {
-    show_desk(edit app)
+    show_desk(edit app, saving, columns)
   }
 
   if ui.is_pressed(:char('?')) { app.dialog = :help }
@@ -59,23 +59,34 @@ fn show_game(edit app: App, columns: Size, lines: Size) {
     if app.game.is_complete() { ui.quit() } else { app.dialog = :quit }
   }
 
-  if app.dialog is some(dialog) { dialogs.show(edit app, dialog) }
+  if app.dialog is some(dialog) { dialogs.show(edit app, dialog, saving) }
 }
 
-fn show_desk(edit app: App) {
+fn show_desk(edit app: App, saving: Saving, columns: Size) {
   match app.desk {
     :experiment => {
       experiment_view.show(edit app, panel_height)
-      key_help(experiment_view.help + [("Tab", "theory")] + round_help)
+      footer(experiment_view.help + [("Tab", "theory")] + round_help, saving, columns)
     }
     :theory => {
       theory_view.show(edit app)
-      key_help(theory_view.help + [("Tab", "test")] + round_help)
+      footer(theory_view.help + [("Tab", "test")] + round_help, saving, columns)
     }
   }
 
   if ui.is_pressed(:tab) { app.switch_desk() }
   if ui.is_pressed(:char('g')) { app.dialog = :give_up }
+}
+
+fn footer(keys: [(Str, Str)], saving: Saving, columns: Size) {
+  if saving is not :not_saved { return key_help(keys) }
+
+  // The warning starts a new line where wrapping would split it.
+  (runs, warning) = (key_runs(keys), "Not saved")
+  room = columns - tui.row_width(runs)
+  ui.styled_text(
+    runs + [run(if 0 <= room <= warning.size { "\n " } else { " " }), run(warning, alarm)]
+  )
 }
 
 fn header(game: Game, columns: Size) {

@@ -21,7 +21,7 @@ const page_up = "\x1b[5~"
 const page_down = "\x1b[6~"
 const end = "\x1b[F"
 
-type Player { app: App, session: ui.Session }
+type Player { app: App, session: ui.Session, saving: Saving = :practice }
 
 // On the default level, the secret is that the second piece is a triangle.
 fn Player.new(level: Level = :places, size: (Int, Int) = (80, 24)) -> Player {
@@ -34,7 +34,7 @@ fn Player.with_seed(level: Level, seed: u64, size: (Int, Int) = (80, 24)) -> Pla
 
 fn Player.frame_after(edit self, keys: Str) -> tui.Frame {
   @session.send_keys(keys)
-  @session.render((edit provider) => with ui.View = edit provider { show(edit @app) })
+  @session.render((edit provider) => with ui.View = edit provider { show(edit @app, @saving) })
 }
 
 // Returns the text on the screen after these keys.
@@ -986,7 +986,7 @@ fn words_on(screen: Str, dialog: Dialog?) -> List<Text> {
 // After these keys, the screen says all that it would in a very large terminal.
 fn Player.expect_nothing_is_cut(edit self, keys: Str) {
   screen = @press(keys)
-  var roomy = Player { app: @app, session: ui.Session.new((160, 40)) }
+  var roomy = Player { app: @app, session: ui.Session.new((160, 40)), saving: @saving }
   expect words_on(screen, @app.dialog) == words_on(roomy.press(""), @app.dialog)
   expect not screen.replace("a row passes when…", "").contains("…")
   if @app.dialog is none and not @app.game.is_complete() {
@@ -1003,10 +1003,12 @@ test "nothing is cut off in a terminal that's large enough" (
   wider: u8,
   taller: u8,
   plays: Plays,
+  saving: Saving,
 ) {
   set_time_limit(120s)
   (columns, lines) = each((80, 20), (60, 28))
   var player = Player.with_seed(level, seed, (columns + wider % 24, lines + taller % 6))
+  player.saving = saving
   player.expect_nothing_is_cut("")
   for play in plays {
     is_open = player.app.game.round.status is :open and player.app.dialog is none
@@ -1047,9 +1049,10 @@ fn longest_clauses() -> List<Clause> {
 
 test "the longest theories leave room for the bench, beside every menu and dialog" {
   set_time_limit(120s)
-  size = each((80, 20), (60, 28))
+  (size, saving) = (each((80, 20), (60, 28)), each(Saving.practice, :not_saved))
   for clause in longest_clauses() {
     var player = Player.new(:tangle, size)
+    player.saving = saving
     player.expect_nothing_is_cut("12345{enter}{tab}{keys_for(:joined(clause, :just_one, clause))}p")
     while player.app.editor.current() is not none { player.expect_nothing_is_cut(right) }
     for keys in ["?", "?g", "nq"] { player.expect_nothing_is_cut(keys) }
@@ -1081,6 +1084,7 @@ test "a long secret is whole, beside the same in the player's words" {
 test "a whole game's scorecard is never cut off" {
   set_time_limit(120s)
   var player = Player.new(:roll_call)
+  player.saving = each(Saving.practice, :not_saved)
   _ = player.win_the_rest()
   for columns in [60, 61, 79, 80, 81, 120] {
     for lines in 20..=30 {
@@ -1110,4 +1114,13 @@ test "a round that was over looks the same after resuming" {
   var player = Player.new()
   screen = player.press(each("gy", "{tab}221t2221a{enter}"))
   expect screen.contains("The secret:") and player.resumed().press("") == screen
+}
+
+test "Not saved is whole at every width, at both desks and after a round" {
+  var player = Player.new(size: (each(60..=80), 28))
+  player.saving = :not_saved
+  for keys in ["", tab, "gy"] {
+    player.expect_nothing_is_cut(keys)
+    expect player.press("").contains("Not saved")
+  }
 }

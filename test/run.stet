@@ -24,6 +24,8 @@ fn main() {
     output: :terminal,
     rows: 24,
     columns: 80,
+    // This is in the empty folder that the script starts in, far from anyone's real saves.
+    settings: [exec.EnvVar { name: "XDG_STATE_HOME", value: "state" }],
     input_permit: exec.any_input(),
   }
 
