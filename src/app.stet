@@ -19,7 +19,7 @@ pub type Notice =
 // The two jobs that the player switches between.
 pub type Desk = experiment | theory
 
-pub type Dialog = help | give_up | quit
+pub type Dialog = help | give_up | quit | start_over
 
 // How the latest save went. Practice has none.
 pub type Saving = practice | saved | not_saved
@@ -38,6 +38,8 @@ pub type App {
   // This changes with every answer, even one that's repeated, so the bench can scroll to its row.
   pub readonly answer_count: Size = 0,
   pub dialog: Dialog? = none,
+  // The player has agreed to start over. The sitting then puts another App in this one's place.
+  pub is_abandoned: Bool = false,
 }
   claim @draft.size <= longest_row and own_row(@draft, @recalled).size <= longest_row
   claim if position_in(@notice) is some(at) { at < @game.round.bench.size }

@@ -13,6 +13,10 @@ pub fn show(edit app: App, dialog: Dialog, saving: Saving) {
       if confirm(edit app, "Give up and see the secret?", cost) { app.give_up() }
     }
     :quit => if confirm(edit app, "Quit?", way_back(app.game, saving)) { ui.quit() }
+    :start_over => {
+      loss = "A new game will replace this one, which isn't finished."
+      if confirm(edit app, "Start over?", loss) { app.is_abandoned = true }
+    }
   }
 }
 

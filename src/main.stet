@@ -1,4 +1,4 @@
-// secret-rule [--level N] [--seed N]
+// secret-rule [--new] [--level N] [--seed N]
 //
 // Plays Guess the Secret Rule on the terminal.
 import cli
@@ -14,8 +14,10 @@ import ./sitting { InUse, Sitting }
 type LevelNumber = Int where 1 <= it <= Level.all.size
 
 // Test rows of colored shapes against a secret rule, and then propose a theory of it.
-// With no options, it resumes your saved game. --level or --seed is practice, which isn't saved.
+// With no options, it resumes your saved game.
+// --level or --seed without --new is practice, which isn't saved.
 data Options {
+  new: Bool,            // start a new saved game
   level: LevelNumber?,  // the level to start at
   seed: u64?,           // deals the same secrets each time
 }
@@ -46,8 +48,8 @@ fn finish(edit sitting: Sitting) {
 fn begin(options: Options) -> Sitting {
   seed = options.seed else Random.bytes(8).load_le64(0)
   fresh = App.new(Level.all[(options.level else 1) - 1], seed)
-  is_practice = options.level is not none or options.seed is not none
-  if is_practice { Sitting.practice(fresh) } else { Sitting.open(fresh) }
+  is_practice = not options.new and (options.level is not none or options.seed is not none)
+  if is_practice { Sitting.practice(fresh) } else { Sitting.open(fresh, is_new: options.new) }
 }
 
 fn main() -> u8 {
@@ -55,7 +57,8 @@ fn main() -> u8 {
   var sitting = begin(options) catch e {
     io.print_error(match e {
       InUse(_) => "The saved game is open in another window."
-      Damaged(damaged) => "secret-rule: {damaged}."
+      Damaged(damaged) =>
+        "secret-rule: {damaged}.\nStart with --new to keep it under another name, and start afresh."
     })
 
     return 1

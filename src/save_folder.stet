@@ -82,6 +82,18 @@ pub fn SaveFolder.save_game(edit self, saved: SavedGame) {
   io.save(@path_of(:game), contents)
 }
 
+// Moves a save to a name that nothing has yet, and returns its path there.
+pub fn SaveFolder.set_aside(self, file: SaveFile) -> Text {
+  @hold()
+  var number = 0
+  loop {
+    number += 1
+    kept: Path = @path_of(file, ".damaged-{number}")
+    io.rename_new(@path_of(file), kept) catch io.Error { reason: :exists, .. } { continue }
+    return kept.display()
+  }
+}
+
 // Returns none if there's no such save.
 fn SaveFolder.read(self, file: SaveFile) -> List<u8>? {
   folder = try @path
@@ -105,7 +117,7 @@ fn SaveFolder.damaged(
   Damaged { file, path: @path_of(file).display(), problem }
 }
 
-fn SaveFolder.path_of(self, file: SaveFile) -> Path {
+fn SaveFolder.path_of(self, file: SaveFile, suffix: Str = "") -> Path {
   folder = @path else panic("only a folder that has a place has files")
-  "{folder}/{file.name}.save"
+  "{folder}/{file.name}.save{suffix}"
 }

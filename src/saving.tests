@@ -1,15 +1,18 @@
 // These tests run the real main in windows on a simulated machine, whose disk outlasts them.
 import extra/tui
 import server/scenarios {
-  CommandResult, HostProcess, main_host, read_file_bytes, run_command, set_disk_fault,
+  CommandResult, HostProcess, becomes_true, main_host, read_file_bytes, run_command, set_disk_fault,
   start_command, wait, write_file,
 }
 import ./main
 
 const enter = "\r"
 const tab = "\t"
+const up = "\x1b[A"
+const down = "\x1b[B"
 const ctrl_c = "\x03"
 
+const seven = "--new --level 7 --seed 5"
 const game_path = "/state/secret-rule/game.save"
 
 fn on_a_new_machine(scene: fn()) {
@@ -22,13 +25,29 @@ fn open(arguments: Str = "") -> HostProcess {
   window
 }
 
-// Returns the words on the screen after these keys.
+// Returns the words on the screen, with a bar between the columns of the bench.
+fn words_on(window: HostProcess, size: (Size, Size) = (80, 24)) -> Text {
+  var pane = tui.Pane.new(size.0, size.1, 0)
+  _ = pane.push(window.terminal_output().bytes)
+  pane.frame(0).text().replace("││", " | ").replace("│", " ").words().list().join(" ")
+}
+
 fn press(window: HostProcess, keys: Str) -> Text {
   window.type_text(keys)
   wait(1s)
-  var pane = tui.Pane.new(80, 24, 0)
-  _ = pane.push(window.terminal_output().bytes)
-  pane.frame(0).text().replace("│", " ").words().list().join(" ")
+  words_on(window)
+}
+
+// Kills the program as soon as its screen shows this text.
+fn kill_at(window: HostProcess, keys: Str, text: Str) {
+  window.type_text(keys)
+  expect becomes_true(1s, () => words_on(window).contains(text))
+  window.signal(:kill)
+}
+
+fn quit(window: HostProcess) {
+  window.type_text("qy")
+  expect window.wait_for_exit(1s) == 0
 }
 
 test "with no options, the game resumes where it was quit" with scenarios {
@@ -114,5 +133,149 @@ test "if the last save fails, it says why on the way out" with scenarios {
     window.type_text(ctrl_c)
     expect window.wait_for_exit(1s) == 130
     expect window.terminal_output().contains("Your game isn't saved: ")
+  })
+}
+
+test "a counterexample can't be taken back by killing the game" with scenarios {
+  on_a_new_machine(() => {
+    kill_at(open(seven), "25{enter}{tab}221bp", "Counterexample")
+    window = open()
+    screen = words_on(window)
+    expect screen.contains("Level 7/10") and screen.contains("Score 3 Par")
+    expect screen.contains("1 Y● B▲ given | 2 B▲ Y● given 3 R▲ B▲ | 4 R● B● counterexample |")
+    expect screen.contains("Welcome back.") and screen.contains("the second piece is blue")
+
+    after = press(window, "p")
+    expect after.contains("Look at row 4: R● B● fails, but your theory says it passes.")
+    expect after.contains("Score 3 Par")
+  })
+}
+
+test "nor can giving up, or the next deal" with scenarios {
+  on_a_new_machine(() => {
+    kill_at(open(seven), "gy", "The secret:")
+    second = open()
+    expect words_on(second).contains("The secret:") and words_on(second).contains("Score 5 Par")
+    kill_at(second, "n", "Why does")
+
+    third = open()
+    expect words_on(third).contains("1 R▲ Y● Y● Y▲ given | 2 R● R▲ given")
+    screen = press(third, "gy")
+    expect screen.contains("the row has at least 1 circle and the first piece is a triangle")
+    expect screen.contains("Score 10 Par")
+  })
+}
+
+test "the desk and the row that's set aside come back, and so does a win" with scenarios {
+  on_a_new_machine(() => {
+    first = open(seven)
+    copied = press(first, "25{enter}147{up}")
+    first.type_text(ctrl_c)
+    expect first.wait_for_exit(1s) == 130
+
+    second = open()
+    expect desk_on(words_on(second)) == desk_on(copied)
+      and desk_on(copied).contains("red blue 7 Y●")
+    expect press(second, down).contains("red blue yellow")
+    expect press(second, "{tab}1131c2221bp").contains("Score 1, 13 under par Press n")
+    expect press(second, "q").contains("Your game is saved.")
+    second.type_text("y")
+    expect second.wait_for_exit(1s) == 0
+
+    screen = press(open(), "n")
+    expect screen.contains("Level 8/10") and screen.contains("Score 0 Par 14 Total 1")
+    expect screen.contains("1 Y● Y● R▲ given | 2 B■ B■ given")
+  })
+}
+
+fn desk_on(screen: Str) -> Str {
+  screen.cut_text("Experiment").1 else panic("there's no desk")
+}
+
+test "one window has the saved game, and only y starts over" with scenarios {
+  on_a_new_machine(() => {
+    first = open(seven)
+    _ = press(first, "25{enter}")
+    before = saved_files()
+    refusal = CommandResult { exit_code: 1, stderr: "The saved game is open in another window.\n" }
+    expect run_command("") == refusal and run_command("--new") == refusal
+
+    practice = open("--level 7 --seed 5")
+    expect words_on(practice).contains("Score 0 Par")
+    _ = press(practice, "1{enter}gyn")
+    quit(practice)
+    expect saved_files() == before
+    first.signal(:kill)
+
+    asked = open("--new")
+    expect words_on(asked).contains("Start over?") and words_on(asked).contains("Level 7/10")
+    asked.type_text(ctrl_c)
+    expect asked.wait_for_exit(1s) == 130 and saved_files() == before
+
+    declined = open("--new")
+    kept = press(declined, each("n", "\x1b"))
+    expect kept.contains("Level 7/10") and kept.contains("Score 1 Par") and kept.contains("Welcome")
+    quit(declined)
+
+    kill_at(open("--new"), "y", "Level 1/10 Roll Call Score 0 Par")
+    expect words_on(open()).contains("Level 1/10 Roll Call Score 0 Par")
+  })
+}
+
+test "of windows that start at the same time, just one gets the saved game" with scenarios {
+  on_a_new_machine(() => {
+    windows = simulate(only: [], () => {
+      started = ["", seven, "--new"].map(arguments => start_command(arguments, has_terminal: true))
+      wait(1m)
+      started
+    })
+
+    refused = windows.filter(window => window.exit_code() == 1)
+    expect refused.size == 2 and windows.count(window => words_on(window).contains("Why does")) == 1
+    expect refused.all(window => window.terminal_output().contains("open in another window"))
+  })
+}
+
+test "a damaged game is refused, and --new keeps each one" with scenarios {
+  on_a_new_machine(() => {
+    var kept = List<List<u8>>()
+    for is_cut in [true, false] {
+      window = open(seven)
+      _ = press(window, "y25{enter}")
+      quit(window)
+
+      var damaged = read_file_bytes(game_path) else panic("it wasn't saved")
+      if is_cut { damaged.truncate(damaged.size / 2) } else { damaged[20] ^= 1 }
+      write_file(game_path, damaged)
+      refusal = run_command("")
+      expect refusal.exit_code == 1 and read_file_bytes(game_path) == damaged
+      expect refusal.stderr.contains(game_path) and refusal.stderr.contains("--new")
+
+      afresh = open("--new")
+      expect words_on(afresh).contains("Level 1/10") and not words_on(afresh).contains("Start over")
+      expect afresh.terminal_output().contains("It's kept as {game_path}.damaged-{kept.size + 1}.")
+      quit(afresh)
+      kept.push(damaged)
+      expect kept.all(contents => saved_files().values().has(contents))
+    }
+  })
+}
+
+test "with nowhere to save, play goes on" with scenarios {
+  scenarios.run(main.main, autostart: false, () => {
+    size = each((80, 20), (60, 28))
+    window = open(seven)
+    window.resize(size.0, size.1)
+    for (keys, text) in [
+      ("", "Score 0"),
+      ("25{enter}", "R▲ B▲ passes."),
+      ("q", "Your game isn't saved."),
+    ] {
+      _ = press(window, keys)
+      screen = words_on(window, size)
+      expect screen.contains(text) and screen.contains("Not saved") and not screen.contains("…")
+    }
+
+    expect words_on(window, size).contains("Score 1 Par") and saved_files().is_empty()
   })
 }

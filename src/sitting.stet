@@ -1,7 +1,8 @@
 // One run of the game. It resumes the saved game, and saves each move before the screen shows it.
+import io
 import ./app { App, Saving }
 import ./game { Progress }
-import ./save_folder { Obstacle, SaveFolder }
+import ./save_folder { Damaged, Obstacle, SaveFolder }
 import ./save_format { SavedGame }
 import ./view
 
@@ -12,6 +13,8 @@ data Milestone { progress: Progress, is_quitting: Bool }
 
 pub type Sitting {
   app: App,
+  // The game that begins if the player agrees to start over.
+  offered: App? = none,
   // This is none in practice.
   folder: SaveFolder?,
   // Where the game stood when saving was last tried, and why that failed, if it did.
@@ -21,8 +24,9 @@ pub type Sitting {
 
 pub fn Sitting.practice(take app: App) -> Sitting { Sitting { app, folder: none } }
 
-// Resumes the saved game, or starts `fresh` if there's none to finish.
-pub fn Sitting.open(take fresh: App) -> Sitting {
+// Resumes the saved game, or starts `fresh` if there's none to finish. With `is_new`, it offers
+// `fresh` in place of the saved game, and gets a damaged save out of the way.
+pub fn Sitting.open(take fresh: App, is_new: Bool) -> Sitting {
   var folder = SaveFolder.new()
 
   // Play goes on after any other failure, and the first save runs into it again.
@@ -30,21 +34,38 @@ pub fn Sitting.open(take fresh: App) -> Sitting {
     if e is Obstacle(:other_window) { fail InUse {} }
   }
 
-  app = match folder.load_game() {
-    some(saved) if not saved.workbench.game.is_complete() => App.resume(saved.workbench)
-    else => fresh
+  saved = folder.load_game() catch damaged {
+    if is_new { set_aside(folder, damaged) } else { fail damaged }
+    none
   }
 
-  Sitting { app, folder }
+  if saved is some(last) and not last.workbench.game.is_complete() {
+    var app = App.resume(last.workbench)
+    if not is_new { return Sitting { app, folder } }
+    app.dialog = :start_over
+    return Sitting { app, offered: fresh, folder }
+  }
+
+  Sitting { app: fresh, folder }
+}
+
+// If the save can't be moved, play goes on, and nothing is saved over it.
+fn set_aside(folder: SaveFolder, damaged: Damaged) {
+  outcome = "It's kept as {folder.set_aside(damaged.file)}" catch e { "It can't be moved: {e}" }
+  io.print_error("secret-rule: {damaged}. {outcome}.")
 }
 
 // The view runs again after each key that it handles, so a move is saved here before it's painted.
 pub fn Sitting.show(edit self) {
-  if @last_tried != @milestone() { @save() }
+  if @app.is_abandoned {
+    @app = @offered.take() else panic("only an offer can be accepted")
+  }
+
+  if @app.dialog != :start_over and @last_tried != @milestone() { @save() }
   view.show(edit @app, @saving())
 }
 
-// Saves the desk as the player left it. A game that was never shown isn't saved.
+// Saves the desk as the player left it. Nothing is saved if play never began.
 pub fn Sitting.close(edit self) {
   if @last_tried is not none { @save() }
 }

@@ -963,9 +963,10 @@ fn inside_box(screen: Str, title: Str) -> Text {
 }
 
 table dialog_title(dialog: Dialog) -> Str {
-  :help    => "Guess the Secret Rule"
-  :give_up => "Give up and see the secret?"
-  :quit    => "Quit?"
+  :help       => "Guess the Secret Rule"
+  :give_up    => "Give up and see the secret?"
+  :quit       => "Quit?"
+  :start_over => "Start over?"
 }
 
 // Returns the words of the open dialog, or else of the screen. They're sorted, so it doesn't matter
@@ -1123,4 +1124,15 @@ test "Not saved is whole at every width, at both desks and after a round" {
     player.expect_nothing_is_cut(keys)
     expect player.press("").contains("Not saved")
   }
+}
+
+test "the question about starting over is whole, and takes only y, n and Esc" {
+  var player = Player.new(size: each((80, 20), (60, 28)))
+  _ = player.press("gy")
+  player.app.dialog = :start_over
+  player.expect_nothing_is_cut("1q?{tab}{enter}")
+  expect player.app.dialog == :start_over
+
+  key = each("y", "n", escape)
+  expect player.press(key).contains("The secret:") and player.app.is_abandoned == (key == "y")
 }
