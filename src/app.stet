@@ -1,5 +1,6 @@
 // The state of the workbench, and what the player can do to it. It knows nothing about the screen.
 import bytes { Bytes }
+import ./bests { Bests, Goal, Standing }
 import ./editor { Editor }
 import ./game { Game }
 import ./levels { Level }
@@ -29,6 +30,10 @@ data Recall { at: Size, set_aside: List<Piece> }
 
 pub type App {
   pub readonly game: Game,
+  // This is false if the player chose the seed, and so could know the secrets.
+  pub readonly sets_bests: Bool,
+  // How this round's win compared with the best before it. It's kept, since that best may be gone.
+  pub readonly standing: Standing? = none,
   // The row that's being built.
   pub readonly draft: List<Piece> = [],
   recalled: Recall? = none,
@@ -47,6 +52,8 @@ pub type App {
     @game.keeps_open_round(old @game) and @game.is_scored_since(old @game)
   }
 
+  claim every method { @sets_bests == old @sets_bests }
+
   // A row that's set aside is lost only by testing a row, or once the round is over.
   claim every method {
     if old @recalled is not none and old @game.round.status is :open {
@@ -60,15 +67,18 @@ spec fn own_row(draft: List<Piece>, recalled: Recall?) -> List<Piece> {
   if recalled is some(recall) { recall.set_aside } else { draft }
 }
 
-pub fn App.new(level: Level, seed: u64) -> App {
+pub fn App.new(level: Level, seed: u64, sets_bests: Bool = false) -> App {
   claim result.game.current.level == level and result.game.total_score() == 0
+  claim result.sets_bests == sets_bests
 
-  App { game: Game.new(level, seed) }
+  App { game: Game.new(level, seed), sets_bests }
 }
 
 // The part of the workbench that outlasts a sitting.
 pub type Snapshot {
   pub readonly game: Game,
+  sets_bests: Bool,
+  standing: Standing?,
   draft: List<Piece>,
   recalled: Recall?,
   editor: Editor,
@@ -78,19 +88,37 @@ pub type Snapshot {
 
 pub Snapshot is Bytes
 
+pub fn Snapshot.wins(self) -> Bests {
+  claim if @sets_bests {
+    identical(result, Bests.won_in(@game))
+  } else {
+    every goal: Goal { result.best(goal) is none }
+  }
+
+  if @sets_bests { Bests.won_in(@game) } else { Bests.new() }
+}
+
 pub fn App.snapshot(self) -> Snapshot {
-  Snapshot { game: @game, draft: @draft, recalled: @recalled, editor: @editor, desk: @desk }
+  Snapshot {
+    game: @game,
+    sets_bests: @sets_bests,
+    standing: @standing,
+    draft: @draft,
+    recalled: @recalled,
+    editor: @editor,
+    desk: @desk,
+  }
 }
 
 pub fn App.resume(take snapshot: Snapshot) -> App {
-  Snapshot { game, draft, recalled, editor, desk } = take snapshot
+  Snapshot { game, sets_bests, standing, draft, recalled, editor, desk } = take snapshot
   notice: Notice = match game.round.status {
     :open => :welcome_back
     :won => :verdict(:win)
     :given_up => :gave_up
   }
 
-  App { game, draft, recalled, editor, desk, notice }
+  App { game, sets_bests, standing, draft, recalled, editor, desk, notice }
 }
 
 // Resuming changes nothing but what the game last said, and the dialog that was open.
@@ -100,6 +128,7 @@ pub proof fn resuming_changes_nothing(app: App) {
 
 spec fn is_same_workbench(a: App, b: App) -> Bool {
   identical(a.game, b.game)
+    and (a.sets_bests, a.standing) == (b.sets_bests, b.standing)
     and (a.draft, a.recalled, a.editor, a.desk) == (b.draft, b.recalled, b.editor, b.desk)
 }
 
@@ -193,6 +222,15 @@ pub fn App.propose(edit self) {
   @editor.move_to_start()
 }
 
+// A win is compared just once, so its line stays the same after it has become the best.
+pub fn App.compare_win(edit self, bests: Bests) {
+  claim identical(@game, old @game)
+
+  if @sets_bests and @game.round.status is :won and @standing is none {
+    @standing = bests.standing_of(@game.current)
+  }
+}
+
 pub fn App.give_up(edit self) {
   claim @game.round.status is :given_up and @notice is :gave_up
 
@@ -205,5 +243,5 @@ pub fn App.start_next_round(edit self) {
   claim @draft.is_empty() and @recalled is none
 
   @game.start_next_round()
-  self = App { game: @game }
+  self = App { game: @game, sets_bests: @sets_bests }
 }

@@ -12,6 +12,7 @@ pub type Bests { scores: Map<Goal, Int> }
   }
 
 pub Bests is Bytes { is_saved = true }
+pub Bests is Equal
 
 spec fn is_as_good(best: Int?, other: Int?) -> Bool {
   if other is some(limit) { best is some(score) and score <= limit }

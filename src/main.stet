@@ -1,4 +1,5 @@
 // secret-rule [--new] [--level N] [--seed N]
+// secret-rule --scores
 //
 // Plays Guess the Secret Rule on the terminal.
 import cli
@@ -8,7 +9,7 @@ import terminal
 import extra/term_ui as ui
 import ./app { App }
 import ./levels { Level }
-import ./save_folder { Damaged }
+import ./save_folder { Damaged, SaveFolder }
 import ./sitting { InUse, Sitting }
 
 type LevelNumber = Int where 1 <= it <= Level.all.size
@@ -19,8 +20,9 @@ type LevelNumber = Int where 1 <= it <= Level.all.size
 data Options {
   new: Bool,            // start a new saved game
   level: LevelNumber?,  // the level to start at
-  seed: u64?,           // deals the same secrets each time
-}
+  seed: u64?,           // deals the same secrets each time, and sets no bests
+  scores: Bool,         // print your best scores
+} where not scores or (not new and level is none and seed is none), "--scores takes no other option"
 
 Options is cli.Cli { level as "--level N", seed as "--seed N" }
 
@@ -47,23 +49,13 @@ fn finish(edit sitting: Sitting) {
 
 fn begin(options: Options) -> Sitting {
   seed = options.seed else Random.bytes(8).load_le64(0)
-  fresh = App.new(Level.all[(options.level else 1) - 1], seed)
+  fresh = App.new(Level.all[(options.level else 1) - 1], seed, sets_bests: options.seed is none)
   is_practice = not options.new and (options.level is not none or options.seed is not none)
   if is_practice { Sitting.practice(fresh) } else { Sitting.open(fresh, is_new: options.new) }
 }
 
-fn main() -> u8 {
-  options = cli.read<Options>("secret-rule") catch e { return cli.report(e) }
-  var sitting = begin(options) catch e {
-    io.print_error(match e {
-      InUse(_) => "The saved game is open in another window."
-      Damaged(damaged) =>
-        "secret-rule: {damaged}.\nStart with --new to keep it under another name, and start afresh."
-    })
-
-    return 1
-  }
-
+fn play(options: Options) -> u8 {
+  var sitting = begin(options)
   ending = run_on_screen(edit sitting) catch e {
     finish(edit sitting)
     return io.report(1, "secret-rule: can't use the terminal: {e}")
@@ -73,5 +65,26 @@ fn main() -> u8 {
   match ending {
     :quit => 0
     :interrupted => 130  // as a shell reports Ctrl-C
+  }
+}
+
+// This takes no lock, since each file is replaced whole.
+fn print_scores() -> u8 {
+  var folder = SaveFolder.new()
+  _ = folder.load_game() catch _ { none }  // A damaged game doesn't hide the bests.
+  for line in folder.load_bests().report() { Console.print(line) }
+  0
+}
+
+fn main() -> u8 {
+  options = cli.read<Options>("secret-rule") catch e { return cli.report(e) }
+  (if options.scores { print_scores() } else { play(options) }) catch e {
+    io.print_error(match e {
+      InUse(_) => "The saved game is open in another window."
+      Damaged(damaged) =>
+        "secret-rule: {damaged}.\nStart with --new to keep it under another name, and start afresh."
+    })
+
+    1
   }
 }

@@ -2,6 +2,7 @@
 import extra/term_ui as ui
 import extra/tui { Run }
 import ./app { App }
+import ./bests { Standing }
 import ./game { Game, LevelScore }
 import ./paint { accent, color_style, muted, run, strong }
 import ./rules { Rule }
@@ -23,8 +24,9 @@ pub fn show(edit app: App, secret: Rule, height: Size) {
 
     ui.spacer()
     if is_won {
+      score = against_par(game.current.score, game.current.level.par)
       ui.styled_text(
-        [stars(game.current), run("  {against_par(game.current.score, game.current.level.par)}")],
+        [stars(game.current), run("  {score}{against_best(app.standing)}")],
         align: :center,
       )
     }
@@ -82,4 +84,12 @@ fn against_par(score: Int, par: Int) -> Text {
   over = score - par
   standing = if over == 0 { "right on" } else if over < 0 { "{-over} under" } else { "{over} over" }
   "Score {score}, {standing} par"
+}
+
+fn against_best(standing: Standing?) -> Text {
+  match standing {
+    none => ""
+    some(:new_best) => ". New best!"
+    some(:best_is(best)) => ". Your best is {best}."
+  }
 }

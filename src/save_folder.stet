@@ -1,9 +1,13 @@
 // The folder that holds the saves. Only the window that has its lock changes what's in it.
+//
+// The game and the bests are separate files, so that damage to one spares the other. A win is saved
+// with its game first, and counts from then on, even if the program stops before the second file.
 import io
 import settings
+import ./bests { Bests }
 import ./save_format { SavedGame }
 
-pub type SaveFile = game
+pub type SaveFile = game | bests
 
 // This save has been cut short or changed, or can't be read.
 pub data Damaged { file: SaveFile, path: Text, problem: Text }
@@ -40,6 +44,8 @@ pub type SaveFolder {
   // What the saved game may hold, if only this window has changed it. That's more than one thing
   // after a failure, since a save that fails may still have replaced the file.
   known_games: List<List<u8>> = [],
+  // The wins of the game that was loaded, until they're known to be in the file of bests.
+  loaded_wins: Bests = Bests.new(),
 }
 
 pub fn SaveFolder.new() -> SaveFolder {
@@ -68,7 +74,15 @@ pub fn SaveFolder.load_game(edit self) -> SavedGame? {
   contents = try @read(:game)
   saved = save_format.decode<SavedGame>(contents) else fail @damaged(:game)
   @known_games = [contents]
+  @loaded_wins = saved.workbench.wins()
   saved
+}
+
+// Call this after `load_game`, so that it counts that game's wins.
+pub fn SaveFolder.load_bests(self) -> Bests {
+  var bests = @read_bests()
+  bests.merge(@loaded_wins)
+  bests
 }
 
 // It leaves a game that this window hasn't loaded or saved, which is damaged or another window's.
@@ -77,14 +91,33 @@ pub fn SaveFolder.save_game(edit self, saved: SavedGame) {
   found = @read(:game)
   if found is some(game) and not @known_games.has(game) { fail Obstacle.other_game }
 
+  // A new game mustn't replace the only record of a win.
+  @record(@loaded_wins)
+  @loaded_wins = Bests.new()
+
   contents = save_format.encode(saved)
   @known_games = if found is some(game) { [game, contents] } else { [contents] }
   io.save(@path_of(:game), contents)
+  @record(saved.workbench.wins())
+}
+
+fn SaveFolder.record(self, wins: Bests) {
+  if wins == Bests.new() { return }
+  before = @read_bests()
+  var bests = copy before
+  bests.merge(wins)
+  if bests != before { io.save(@path_of(:bests), save_format.encode(bests)) }
+}
+
+fn SaveFolder.read_bests(self) -> Bests {
+  contents = @read(:bests) else return Bests.new()
+  save_format.decode<Bests>(contents) else fail @damaged(:bests)
 }
 
 // Moves a save to a name that nothing has yet, and returns its path there.
-pub fn SaveFolder.set_aside(self, file: SaveFile) -> Text {
+pub fn SaveFolder.set_aside(edit self, file: SaveFile) -> Text {
   @hold()
+  if file is :bests { @loaded_wins = Bests.new() }  // The bests start afresh.
   var number = 0
   loop {
     number += 1

@@ -4,7 +4,9 @@ import server/scenarios {
   CommandResult, HostProcess, becomes_true, main_host, read_file_bytes, run_command, set_disk_fault,
   start_command, wait, write_file,
 }
+import ./helpers { keys_for, peek }
 import ./main
+import ./save_format { SavedGame }
 
 const enter = "\r"
 const tab = "\t"
@@ -14,6 +16,7 @@ const ctrl_c = "\x03"
 
 const seven = "--new --level 7 --seed 5"
 const game_path = "/state/secret-rule/game.save"
+const bests_path = "/state/secret-rule/bests.save"
 
 fn on_a_new_machine(scene: fn()) {
   scenarios.run(main.main, autostart: false, settings: ["XDG_STATE_HOME=/state"], scene)
@@ -182,9 +185,12 @@ test "the desk and the row that's set aside come back, and so does a win" with s
     second.type_text("y")
     expect second.wait_for_exit(1s) == 0
 
-    screen = press(open(), "n")
+    third = open()
+    screen = press(third, "n")
     expect screen.contains("Level 8/10") and screen.contains("Score 0 Par 14 Total 1")
     expect screen.contains("1 Y● Y● R▲ given | 2 B■ B■ given")
+    expect win(third, 0).contains("Score 0, 14 under par Press n")
+    expect scores().size == 11 and scores().all(line => line.contains(": none (par"))
   })
 }
 
@@ -277,5 +283,121 @@ test "with nowhere to save, play goes on" with scenarios {
     }
 
     expect words_on(window, size).contains("Score 1 Par") and saved_files().is_empty()
+  })
+}
+
+fn scores() -> List<Text> {
+  result = run_command("--scores")
+  expect result.exit_code == 0 and result.stderr == ""
+  result.stdout.lines().map(line => Text(line))
+}
+
+// Returns the keys that win the saved round, from the desk for experiments.
+fn winning_keys() -> Text {
+  contents = read_file_bytes(game_path) else panic("there's no saved game")
+  saved = save_format.decode<SavedGame>(contents) else panic("it's damaged")
+  "{tab}{keys_for(peek(saved.workbench.game))}p"
+}
+
+// Adds this much to the score, and then wins. No row of one piece is ever given.
+fn win(window: HostProcess, experiments: Size) -> Text {
+  _ = press(window, List.filled_by(experiments, at => "{at + 1}{enter}").join(""))
+  press(window, winning_keys())
+}
+
+// The y answers "Start over?", and does nothing if that isn't asked.
+fn start_over(arguments: Str = "") -> HostProcess {
+  window = open("--new {arguments}")
+  _ = press(window, "y")
+  window
+}
+
+test "a win's line compares it with the level's best" with scenarios {
+  on_a_new_machine(() => {
+    first = start_over()
+    expect win(first, 4).contains("Score 4, 1 over par. New best! Press n")
+    quit(first)
+
+    second = start_over()
+    _ = press(second, "1{enter}2{enter}")
+    kill_at(second, winning_keys(), "Score 2, 1 under par. New best! Press n")
+    resumed = open()
+    expect words_on(resumed).contains("Score 2, 1 under par. New best! Press n")
+    quit(resumed)
+
+    third = start_over()
+    expect win(third, 2).contains("Score 2, 1 under par. Your best is 2. Press n")
+    quit(third)
+
+    fourth = start_over()
+    _ = press(fourth, "gyn")
+    expect win(fourth, 0).contains("Score 5, 2 over par. Your best is 2. Press n")
+    expect scores()[0] == "1 Roll Call: 2 (par 3)"
+    fourth.signal(:kill)
+    expect words_on(open()).contains("Score 5, 2 over par. Your best is 2. Press n")
+  })
+}
+
+test "--scores takes no other option, and makes no folder" with scenarios {
+  on_a_new_machine(() => {
+    expect run_command("--scores {each("--new", "--level 1", "--seed 5")}").exit_code == 2
+    expect scores().size == 11 and not main_host().edit_disk(disk => disk.is_folder("/state"))
+  })
+}
+
+test "the whole game's best is one game's, over any number of sittings" with scenarios {
+  set_time_limit(120s)
+  on_a_new_machine(() => {
+    for _ in 0..2 {
+      window = open()
+      for _ in 0..5 {
+        _ = press(window, "n")
+        expect win(window, 1).contains("New best!")
+      }
+
+      quit(window)
+    }
+
+    expect scores()[9..] == ["10 The Seesaw: 1 (par 24)", "Whole game: 10 (par 113)"]
+    again = open()
+    expect words_on(again).contains("Level 1/10 Roll Call Score 0 Par 3 Total 0")
+    expect not words_on(again).contains("Start over?")
+    quit(again)
+
+    _ = win(start_over("--level 10"), 0)
+    expect scores()[9..] == ["10 The Seesaw: 0 (par 24)", "Whole game: 10 (par 113)"]
+  })
+}
+
+test "damaged bests are refused, and --new keeps them without losing the game" with scenarios {
+  on_a_new_machine(() => {
+    first = open()
+    _ = win(first, 4)
+    quit(first)
+    write_file(bests_path, "damaged")
+    before = saved_files()
+    for arguments in ["", "--scores"] {
+      refusal = run_command(arguments)
+      expect refusal.exit_code == 1 and refusal.stdout == "" and refusal.stderr.contains(bests_path)
+    }
+
+    expect saved_files() == before
+    window = open("--new")
+    expect words_on(window).contains("Start over?")
+    expect read_file_bytes("{bests_path}.damaged-1") == before[bests_path]
+    (key, best) = each(("y", "none"), ("n", "4"))
+    _ = press(window, key)
+    expect scores()[0] == "1 Roll Call: {best} (par 3)"
+  })
+}
+
+test "the bests outlast a damaged game" with scenarios {
+  on_a_new_machine(() => {
+    first = open()
+    _ = win(first, 4)
+    quit(first)
+    write_file(game_path, "")
+    expect scores()[0] == "1 Roll Call: 4 (par 3)"
+    expect win(open("--new"), 5).contains("Your best is 4.")
   })
 }

@@ -1,6 +1,7 @@
 // One run of the game. It resumes the saved game, and saves each move before the screen shows it.
 import io
 import ./app { App, Saving }
+import ./bests { Bests }
 import ./game { Progress }
 import ./save_folder { Damaged, Obstacle, SaveFolder }
 import ./save_format { SavedGame }
@@ -17,6 +18,8 @@ pub type Sitting {
   offered: App? = none,
   // This is none in practice.
   folder: SaveFolder?,
+  // The bests when this sitting began. A game wins each level once, so they're the ones to beat.
+  bests: Bests = Bests.new(),
   // Where the game stood when saving was last tried, and why that failed, if it did.
   last_tried: Milestone? = none,
   pub readonly failure: Text? = none,
@@ -35,22 +38,27 @@ pub fn Sitting.open(take fresh: App, is_new: Bool) -> Sitting {
   }
 
   saved = folder.load_game() catch damaged {
-    if is_new { set_aside(folder, damaged) } else { fail damaged }
+    if is_new { set_aside(edit folder, damaged) } else { fail damaged }
     none
+  }
+
+  bests = folder.load_bests() catch damaged {
+    if is_new { set_aside(edit folder, damaged) } else { fail damaged }
+    Bests.new()
   }
 
   if saved is some(last) and not last.workbench.game.is_complete() {
     var app = App.resume(last.workbench)
-    if not is_new { return Sitting { app, folder } }
+    if not is_new { return Sitting { app, folder, bests } }
     app.dialog = :start_over
-    return Sitting { app, offered: fresh, folder }
+    return Sitting { app, offered: fresh, folder, bests }
   }
 
-  Sitting { app: fresh, folder }
+  Sitting { app: fresh, folder, bests }
 }
 
 // If the save can't be moved, play goes on, and nothing is saved over it.
-fn set_aside(folder: SaveFolder, damaged: Damaged) {
+fn set_aside(edit folder: SaveFolder, damaged: Damaged) {
   outcome = "It's kept as {folder.set_aside(damaged.file)}" catch e { "It can't be moved: {e}" }
   io.print_error("secret-rule: {damaged}. {outcome}.")
 }
@@ -81,6 +89,7 @@ fn Sitting.saving(self) -> Saving {
 fn Sitting.save(edit self) {
   @last_tried = @milestone()
   edit folder = @folder else return
+  @app.compare_win(@bests)
   @failure = none
   folder.save_game(SavedGame { workbench: @app.snapshot() }) catch e { @failure = "{e}" }
 }

@@ -1,8 +1,9 @@
 // These tests type at the view, with no terminal, and read its screen.
 import ./app { Dialog }
+import ./bests { Bests }
 import ./english { read_against }
-import ./helpers { every_clause, peek, row_of, rows_of_size, rule_of }
-import ./menus { Choice, Form, choices_of, form_of }
+import ./helpers { every_clause, keys_for, peek, row_of, rows_of_size, rule_of }
+import ./menus { Form, choices_of, form_of }
 import ./pieces { Color, Piece, Row, all_pieces }
 import ./rules { Clause, Joiner, Kind, Rule }
 import ./save_format { SavedGame }
@@ -142,21 +143,6 @@ test "a key does the same at either desk, however the terminal sends it" (keys: 
 test "Backspace removes a piece on a terminal that sends it as Ctrl-H" {
   var player = Player.new()
   expect player.press("123\x08{enter}").contains(" R● R▲ passes.")
-}
-
-// Returns the keys that build this rule, from the first blank on.
-fn keys_for(rule: Rule) -> Text {
-  choices = match rule {
-    :single(clause) => choices_of(clause) + [Choice.joiner(none)]
-    :joined(first, joiner, second) =>
-      choices_of(first) + [Choice.joiner(joiner)] + choices_of(second)
-  }
-
-  keys = choices.map(choice => {
-    "{theory_view.key_for(choice, choice.menu().find(choice) else panic("it's on its menu"))}"
-  })
-
-  keys.join("")
 }
 
 test "any rule can be typed with the menus' keys" (rule: Rule) {
@@ -1135,4 +1121,31 @@ test "the question about starting over is whole, and takes only y, n and Esc" {
 
   key = each("y", "n", escape)
   expect player.press(key).contains("The secret:") and player.app.is_abandoned == (key == "y")
+}
+
+// Returns the bests of a player who has won this level once, after giving up this often.
+fn bests_after(level: Level, times_given_up: Size) -> Bests {
+  var player = Player.new(level)
+  player.give_up_often(times_given_up)
+  _ = player.press("{tab}{keys_for(peek(player.app.game))}p")
+  Bests.won_in(player.app.game)
+}
+
+test "the win's line is whole, beside a long best and a long secret" {
+  set_time_limit(120s)
+  level = each(Level.tangle, :seesaw)
+  var player = Player {
+    app: App.new(level, 1, sets_bests: true),
+    session: ui.Session.new((80, 20)),
+    saving: :not_saved,
+  }
+
+  player.give_up_often(201)
+  _ = player.press("{tab}{keys_for(reworded(peek(player.app.game)))}p")
+  player.app.compare_win(bests_after(level, 200))
+  for size in [(80, 20), (60, 28)] {
+    expect player.resize(size)
+      .contains("Score 1005, {1005 - level.par} over par. Your best is 1000.")
+    player.expect_nothing_is_cut("")
+  }
 }
