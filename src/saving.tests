@@ -1,8 +1,8 @@
 // These tests run the real main in windows on a simulated machine, whose disk outlasts them.
 import extra/tui
 import server/scenarios {
-  CommandResult, HostProcess, becomes_true, main_host, read_file_bytes, run_command, set_disk_fault,
-  start_command, wait, write_file,
+  CommandResult, HostProcess, becomes_true, main_host, power_loss, remove_file, read_file_bytes,
+  run_command, set_disk_fault, start_command, wait, write_file,
 }
 import ./helpers { keys_for, peek }
 import ./main
@@ -399,5 +399,57 @@ test "the bests outlast a damaged game" with scenarios {
     write_file(game_path, "")
     expect scores()[0] == "1 Roll Call: 4 (par 3)"
     expect win(open("--new"), 5).contains("Your best is 4.")
+  })
+}
+
+// A fault may end the program at any step. Returns whether this text was shown, with no warning.
+fn shows_as_saved(window: HostProcess, keys: Str, text: Str) -> Bool {
+  window.type_text(keys)
+  wait(1s)
+  screen = words_on(window)
+  screen.contains(text) and not screen.contains("Not saved")
+}
+
+test "whatever fails, a win that was shown as saved is kept, with its best" with scenarios {
+  set_time_limit(120s)
+  on_a_new_machine(() => {
+    first = open()
+    _ = win(first, 4)
+    quit(first)
+    window = start_over()
+    keys = winning_keys()
+    (was_tested, was_won) = simulate(
+      () => (
+        shows_as_saved(window, "1{enter}", "Score 1 Par"),
+        shows_as_saved(window, keys, "New best!"),
+      )
+    )
+
+    window.signal(:kill)
+    power_loss()
+    best = copy scores()[0]
+    screen = words_on(open())
+    expect screen.contains("Score 1 Par") or (screen.contains("Score 0 Par") and not was_tested)
+    expect screen.contains("Solved!") or not was_won
+    expect screen.contains("Solved!") == screen.contains("New best!")
+    expect best == "1 Roll Call: {if screen.contains("Solved!") { 1 } else { 4 }} (par 3)"
+  })
+}
+
+test "whatever fails, starting over keeps a best that only the old game has" with scenarios {
+  set_time_limit(120s)
+  on_a_new_machine(() => {
+    first = open()
+    _ = win(first, 2)
+    first.signal(:kill)
+    remove_file(bests_path)  // It's as if the kill had come between the two files.
+
+    window = open("--new --level 7")
+    has_started = simulate(() => shows_as_saved(window, "y", "Level 7/10"))
+    window.signal(:kill)
+    power_loss()
+    expect scores()[0] == "1 Roll Call: 2 (par 3)"
+    screen = words_on(open())
+    expect screen.contains("Level 7/10") or (screen.contains("Solved!") and not has_started)
   })
 }

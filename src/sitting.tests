@@ -1,0 +1,130 @@
+// These tests stop and resume games at random, on a fake disk.
+import system { FakeDisk, FakeEnv }
+import extra/term_ui as ui
+import ./helpers { keys_for, peek }
+import ./levels { Level }
+import ./rules { Rule }
+
+with Env = FakeEnv { vars: Map.of_pairs([("XDG_STATE_HOME", "/state")]) },
+  Fs, Disk, FileInfo, FileControl = FakeDisk.new()
+
+type Window { sitting: Sitting, session: ui.Session = ui.Session.new((80, 24)) }
+
+// Returns the text on the screen after these keys.
+fn Window.press(edit self, keys: Str) -> Text {
+  @session.send_keys(keys)
+  @session.render((edit provider) => with ui.View = edit provider { @sitting.show() }).text()
+}
+
+fn open(level: Level, seed: u64, is_new: Bool = false) -> Window {
+  var window = Window { sitting: Sitting.open(App.new(level, seed, sets_bests: true), is_new) }
+  _ = window.press("")
+  window
+}
+
+// Rows have one piece or two, so that some are tested twice.
+type Move = test_row(u8) | propose(Rule) | win | give_up | stop(Stop)
+type Stop = kill | power_loss | ctrl_c
+type Moves = List<Move> where it.size <= 25
+
+// The keys do the same whatever is on the desk, which a kill may set back.
+fn keys_of(move: Move, app: App) -> Text {
+  if app.game.round.status is not :open { return "n" }
+  (to_theory, to_experiment) = if app.desk is :theory { ("\x1b[H", "\t") } else { ("\t\x1b[H", "") }
+  match move {
+    :test_row(number) => "{to_experiment}{"\x7f".repeat(5)}{number % 100}\r"
+    :propose(theory) => "{to_theory}{keys_for(theory)}p"
+    :win => "{to_theory}{keys_for(peek(app.game))}p"
+    :give_up => "gy"
+    :stop(_) => ""
+  }
+}
+
+test "a game that's stopped and resumed is the same as one sitting" (
+  level: Level,
+  seed: u64,
+  moves: Moves,
+) {
+  set_time_limit(120s)
+  var window = open(level, seed), twin = Window { sitting: Sitting.practice(App.new(level, seed)) }
+  for move in moves {
+    if move is :stop(stop) {
+      if stop is :ctrl_c { window.sitting.close() }
+      if stop is :power_loss { Disk.restart(0) }
+      standing = window.sitting.app.standing
+      window = open(:roll_call, 0)
+      expect window.sitting.app.standing == standing
+    } else {
+      _ = window.press(keys_of(move, window.sitting.app))
+      _ = twin.press(keys_of(move, twin.sitting.app))
+    }
+
+    (game, twin_game) = (window.sitting.app.game, twin.sitting.app.game)
+    expect (game.round, game.current, game.earlier)
+      == (twin_game.round, twin_game.current, twin_game.earlier)
+    expect window.sitting.failure is none
+    if game.is_complete() { return }
+  }
+}
+
+type Presses = List<u8> where it.size <= 30
+
+const desk_keys: List<Text> =
+  ["1", "2", "5", "b", "r", "p", "\t", "\r", "\x7f"] + ["\x1b[A", "\x1b[B", "\x1b[C", "\x1b[D"]
+
+test "closing after every key changes nothing on either desk" (keys: Presses) {
+  set_time_limit(120s)
+  var window = open(:two_locks, 5)
+  var twin = Window { sitting: Sitting.practice(App.new(:two_locks, 5)) }
+  for key in keys {
+    _ = window.press(desk_keys[key % desk_keys.size])
+    _ = twin.press(desk_keys[key % desk_keys.size])
+    window.sitting.close()
+    window = open(:roll_call, 0)
+    (app, twin_app) = (window.sitting.app, twin.sitting.app)
+    expect (app.draft, app.editor, app.desk) == (twin_app.draft, twin_app.editor, twin_app.desk)
+  }
+}
+
+type Career = play(Move) | start_over(is_seeded: Bool)
+type Careers = List<Career> where it.size <= 25
+
+// The notebook goes by what the screen says, and not by the game's own record.
+test "the bests are the lowest scores that the screen showed for a win" (steps: Careers) {
+  set_time_limit(120s)
+  var window = open(:roll_call, 0), is_seeded = false, notebook = Map<Level, Int>()
+  for at, step in steps {
+    match step {
+      :start_over(with_seed) => {
+        is_seeded = with_seed
+        fresh = App.new(:roll_call, u64(at), sets_bests: not is_seeded)
+        window = Window { sitting: Sitting.open(fresh, is_new: true) }
+        _ = window.press("y")
+      }
+      :play(:stop(_)) => window = open(:roll_call, 0)
+      :play(move) => {
+        screen = window.press(keys_of(move, window.sitting.app))
+        if screen.contains("Solved!") { expect_win_line(screen, is_seeded, edit notebook) }
+      }
+    }
+
+    bests = SaveFolder.new().load_bests()
+    expect Level.all.all(level => bests.best(:level(level)) == notebook.get(level))
+    if window.sitting.app.game.is_complete() { return }
+  }
+}
+
+fn expect_win_line(screen: Str, is_seeded: Bool, edit notebook: Map<Level, Int>) {
+  level = Level.all.first_where(level => screen.contains(level.title)) else panic("it has a title")
+  header = screen.lines()[0].words().list()
+  score =
+    header[header.size - 5].to_int() else panic("the score comes before the par and the total")
+  if is_seeded {
+    expect not screen.contains("best")
+  } else if notebook.get(level) is some(best) and best <= score {
+    expect screen.contains(" par. Your best is {best}. ")
+  } else {
+    expect screen.contains(" par. New best! ")
+    notebook[level] = score
+  }
+}
