@@ -45,7 +45,7 @@ fn confirm(edit app: App, question: Str, detail: Str) -> Bool {
 }
 
 fn show_help(edit app: App) {
-  ui.dialog("help", "Guess the Secret Rule", width: :fixed(74), gap: 1, () => {
+  ui.dialog("help", "Guess the Secret Rule", width: :fixed(78), gap: 1, () => {
     ui.text(
       "A secret rule sorts rows of 1 to {longest_row} pieces into those that pass and those that fail. Test rows until you think you know it. Then press Tab, and build a theory of one or two phrases from the menus."
     )
@@ -55,7 +55,9 @@ fn show_help(edit app: App) {
     ui.text(
       "A low score is a good one. An experiment adds 1, a new counterexample adds {counterexample_cost}, and giving up adds {giving_up_cost}. A row that's on the bench already is free. Finish within par for three stars, or twice par for two."
     )
-    ui.text("Page Up and Page Down scroll a full bench.")
+    ui.text(
+      "Page Up and Page Down scroll a full bench. Except in practice, your game is saved as you play. --new starts over, and --scores lists your bests."
+    )
     ui.styled_text([
       run("The letter is the color: "),
       small_piece(Piece { color: :red, shape: :circle }),

@@ -1149,3 +1149,11 @@ test "the win's line is whole, beside a long best and a long secret" {
     player.expect_nothing_is_cut("")
   }
 }
+
+test "the help mentions saving, and leaves the warning in sight in the smallest terminals" {
+  var player = Player.new(size: each((80, 20), (60, 28)))
+  player.saving = :not_saved
+  player.expect_nothing_is_cut("?")
+  screen = unwrapped(player.press(""))
+  expect ["your game is saved", "--new", "--scores", "Not saved"].all(text => screen.contains(text))
+}
