@@ -225,6 +225,7 @@ pub fn App.propose(edit self) {
 // A win is compared just once, so its line stays the same after it has become the best.
 pub fn App.compare_win(edit self, bests: Bests) {
   claim identical(@game, old @game)
+  claim if old @standing is not none or not @sets_bests { @standing == old @standing }
 
   if @sets_bests and @game.round.status is :won and @standing is none {
     @standing = bests.standing_of(@game.current)

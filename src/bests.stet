@@ -44,7 +44,12 @@ pub fn Bests.won_in(game: Game) -> Bests {
   }
 
   var bests = Bests.new()
-  for past in game.earlier { bests.record(:level(past.level), past.score) }
+  for past in game.earlier {
+    invariant bests.best(:whole_game) is none
+
+    bests.record(:level(past.level), past.score)
+  }
+
   if game.round.status is :won { bests.record(:level(game.current.level), game.current.score) }
   if Level.all.all(level => bests.best(:level(level)) is not none) {
     bests.record(:whole_game, game.total_score())

@@ -87,6 +87,8 @@ pub fn SaveFolder.load_bests(self) -> Bests {
 
 // It leaves a game that this window hasn't loaded or saved, which is damaged or another window's.
 pub fn SaveFolder.save_game(edit self, saved: SavedGame) {
+  claim before io.save(_, _) { SaveFolder.hold returned _ }
+
   @hold()
   found = @read(:game)
   if found is some(game) and not @known_games.has(game) { fail Obstacle.other_game }
