@@ -1,5 +1,5 @@
 // Plays a round of the built program, PROGRAM, on a terminal of its own. It fills the bench far
-// beyond what a person would, and then wins without having seen the secret.
+// beyond what a person would, is killed and resumed, and then wins without having seen the secret.
 import exec
 import net
 import settings
@@ -17,19 +17,25 @@ fn wait_for(terminal: net.Conn, edit screen: tui.Pane, text: Str) {
   }
 }
 
-fn main() {
-  program = settings.program("PROGRAM") else panic("PROGRAM isn't set")
+// This is in the empty folder that the script starts in, far from anyone's real saves.
+fn state_folder() -> List<exec.EnvVar> { [exec.EnvVar { name: "XDG_STATE_HOME", value: "state" }] }
+
+fn open_window(program: exec.Command) -> exec.Child {
   options = exec.Start {
     input: :terminal,
     output: :terminal,
     rows: 24,
     columns: 80,
-    // This is in the empty folder that the script starts in, far from anyone's real saves.
-    settings: [exec.EnvVar { name: "XDG_STATE_HOME", value: "state" }],
+    settings: state_folder(),
     input_permit: exec.any_input(),
   }
 
   :started(child) = exec.start(program, options) else panic("it didn't start")
+  child
+}
+
+fn experiment_until_killed(program: exec.Command) {
+  child = open_window(program)
   terminal = Exec.stream(child, :input) else panic("it has no terminal")
   var screen = tui.Pane.new(80, 24, 0)
   wait_for(terminal, edit screen, "Why does")
@@ -40,11 +46,27 @@ fn main() {
     wait_for(terminal, edit screen, row.map(piece => Text(pieces[piece])).join(" "))
   }
 
+  if exec.stop(child, :kill, 10s) is not :killed(_) { panic("it wasn't killed") }
+}
+
+fn main() {
+  program = settings.program("PROGRAM") else panic("PROGRAM isn't set")
+  experiment_until_killed(program)
+
+  child = open_window(program)
+  terminal = Exec.stream(child, :input) else panic("it has no terminal")
+  var screen = tui.Pane.new(80, 24, 0)
+  wait_for(terminal, edit screen, "Welcome back.")
+
+  // It has no terminal, so it would exit with 1 anyway. The message is what counts.
+  second = exec.run(program, exec.Start { settings: state_folder() }, timeout: 10s)
+  if not second.error.contains("open in another window") { panic("a second window got in") }
+
   // On the first level, the row has either at least 1 or exactly 0 of some color or shape. Once one
   // of those theories has won, the rest of these keys do nothing.
   terminal.add("\t".bytes)
   for kind in "rbycts".chars { terminal.add("1111{kind}p1120{kind}p".bytes) }
-  wait_for(terminal, edit screen, "Solved!")
+  wait_for(terminal, edit screen, "New best!")
   terminal.add("n".bytes)
   wait_for(terminal, edit screen, "Level 2/10")
   terminal.add("qy".bytes)
@@ -52,4 +74,10 @@ fn main() {
   // Read to the end, since it can't end while the terminal's buffer is full.
   while tasks.limit_waits(10s, () => terminal.next()) is not none {}
   if not exec.wait_for_end(child) is :exited(0) { panic("it didn't end cleanly") }
+
+  // Up to two of the experiments may have been given for free.
+  path = Env.get("PROGRAM") else panic("PROGRAM isn't set")
+  scores = exec.output("{path} --scores", exec.Start { settings: state_folder() }, timeout: 10s)
+  best = scores.words().get(3)?.to_int() else panic("there's no best in {scores}")
+  if best < experiments - 2 { panic("some experiments were lost: {scores}") }
 }
