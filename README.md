@@ -6,8 +6,10 @@ menus. You get a win or a row that proves you wrong. There are ten levels, each 
 last.
 
     stet build
-    tmp/main                        # starts at level 1
-    tmp/main --level 7 --seed 42    # starts later, and deals the same secrets each time
+    tmp/main                        # resumes your saved game, or starts one at level 1
+    tmp/main --new                  # starts over, and may have --level and --seed too
+    tmp/main --level 7 --seed 42    # practice: starts later, and deals the same secrets each time
+    tmp/main --scores               # prints your best scores
 
 It needs a terminal of at least 80 columns by 20 lines, or 60 by 28. In a smaller one it says so, and
 takes no key but Ctrl-C. Your game waits as it was until you make the terminal larger.
@@ -29,6 +31,36 @@ places, order, likeness, variety, more and fewer, and even and odd, and each can
 As in golf, a low score is a good one. An experiment adds 1, a new counterexample adds 2, and giving
 up adds 5. Finish a level within par for three stars, or within twice par for two.
 
+## Your saved game
+Each deal, experiment, counterexample, win and giving up is saved before you see it, so killing the
+game takes nothing back. Your theory, your half-built row and the desk that you're at are saved with
+those, and when you quit. Start with no options to carry on. Once a game has reached the scorecard,
+that starts a new one.
+
+`--new` starts a new saved game. If the old one is unfinished, it shows it and asks "Start over?".
+Only `y` replaces it, and `n` or Esc resumes it. `--level` or `--seed` without `--new` is practice,
+which never reads or changes anything saved.
+
+The files are game.save and bests.save, in `$XDG_STATE_HOME/secret-rule`, or else in
+`~/.local/state/secret-rule`. They're binary, so a look won't spoil the secret, but they aren't
+encrypted.
+
+## Best scores
+A level's best is the lowest score that you've won it with, counting rounds that you gave up. The
+whole game's best is the lowest total of one game that won all ten levels. Each win says "New best!",
+or what your best is. Bests outlast `--new`. Practice sets none, and nor does a game that was begun
+with `--seed`. `--scores` lists them, needs no terminal and takes no other option.
+
+## When something goes wrong
+- **Another window has the saved game.** A second one says so, and exits with 1. Practice and
+  `--scores` still work, and a game that was killed blocks nothing.
+- **A save is cut short, changed or unreadable.** It's never played or overwritten. The program names
+  it and exits with 1, as `--scores` does if it's the bests. `--new` keeps it under a name such as
+  game.save.damaged-1, and starts afresh. If only the bests are damaged, answer `n` to keep your game.
+- **Saving fails, or there's nowhere to save.** Play goes on, and the last good save stays whole. The
+  screen says "Not saved" until a later save works. Each move that's saved tries again, and so does
+  `q`.
+
 ## What's proved
 - Every rule sorts every row as meaning.stet says, which spells out each phrase a second time, and
   shares no code with the game's version.
@@ -43,8 +75,8 @@ up adds 5. Finish a level within par for three stars, or within twice par for tw
   row puts it back on the desk. While it's set aside in an open round, only testing a row loses it.
   Testing a row and starting the next round both leave no row behind.
 - The bench records each row as the secret sorts it. No action on the workbench changes an open
-  round's secret, or changes or loses one of its rows. The round doesn't give its secret out until
-  it's won or given up.
+  round's secret, or changes or loses one of its rows. Except in the bytes that are saved, the round
+  doesn't give its secret out until it's won or given up.
 - A secret fits its level's hint, as hints.stet reads the hint's words. It has one phrase up to level
   6 and two after that, and never names one exact piece.
 - A round opens with one row that passes and one that fails. Its secret is never the last round's,
@@ -55,9 +87,19 @@ up adds 5. Finish a level within par for three stars, or within twice par for tw
   giving up 5. A repeated row, a pointer, a win and the next round add nothing. A win leads to the
   next level, and giving up keeps the level and its score.
 - Three stars mean within par, and two mean within twice par, so a better score never costs a star.
+- A workbench that's resumed from its snapshot has the same game, dealer, theory, rows and desk, and
+  the same comparison of a win with its best. Every move that changes the game changes its level,
+  its score or whether its round is open, won or given up, which is what makes a save due.
+- The bests that a game earns are scores that it won those levels with, and it earns one for every
+  level that it won. It earns the whole game's best, which is its total, only by winning all ten.
+  A game that can't set bests earns none, and no action on the workbench changes whether it can.
+- Merging two sets of bests keeps the lower of each, so none is lost or gets worse. A win is a new
+  best just when it's lower than the best that it's compared with, or there's none.
+- A save writes nothing until the step that takes the folder's lock has succeeded.
 
-The proofs stop at the workbench's state in app.stet, short of the keys and the screen. Apart from
-the one about the menus, they cover calls that return, and don't rule out a panic.
+Apart from that last one, the proofs stop at the workbench's state and the bests in memory, short of
+the keys, the screen and the files. Apart from the one about the menus, they cover calls that return,
+and don't rule out a panic.
 
 ## What's checked as it runs
 The dealer tries each secret on 200 random rows, and draws again unless each column gets 30 of them.
@@ -79,11 +121,17 @@ row's reverse if that fails. That the dealer always finds a secret is only teste
   a long secret of each level and the scorecard, at the smallest sizes.
 - That the screen gives nothing away early. Games with different secrets and the same bench get the
   same keys, and have to look the same. package.stet lets only one module call each move, so no
-  other can peek by playing a copy of the game. The ones that it lists still could.
+  other can peek by playing a copy of the game. The ones that it lists still could, and any module
+  could pick the secret out of a game's bytes.
 - That secrets are varied, that they're fair on rows that the dealer didn't try, and that a secret
   of two phrases is never just the opposite of one of them.
 - That par can be made on every level, by a player who knows all of the level's secrets.
-- The scorecard, `--level` and `--seed`.
+- Saving. Random games are killed, closed and resumed, and have to stay the same as a twin that's
+  played in one sitting. Over several games, the bests and each win's line are compared with a
+  notebook of the scores on the screen. A save is cut at every length, and changed at every byte.
+- What goes wrong. On a simulated machine, a move, a win and starting over meet crashes, power cuts
+  and failing disks, and several windows start at once. A script kills and resumes the built program.
+- The scorecard and the options, including that practice saves nothing and `--seed` sets no bests.
 
 Nothing checks that the pars suit a person, or that each level is subtler than the last.
 
@@ -92,6 +140,10 @@ In src/, rules.stet says what rules mean, search.stet compares two, and round.st
 levels.stet deals secrets and game.stet keeps score. menus.stet, editor.stet and wording.stet build
 a theory and put it into English. app.stet is the workbench's state, and view.stet draws it if
 terminal_size.stet says that there's room.
+
+sitting.stet resumes the game and decides when to save it. save_folder.stet has the files and their
+lock, save_format.stet their bytes, and bests.stet the best scores. saved/ records the saved types,
+so run `stet accept` after changing one.
 
 meaning.stet and hints.stet say what phrases and hints promise, for the proofs. english.tests is the
 reader of sentences. Keep all three apart from the code that they check.
