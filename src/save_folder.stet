@@ -27,23 +27,30 @@ pub Obstacle is Shown {
   fn text(self) -> Text { @reason }
 }
 
-// The screen copies its state at each key, and a lock can't be copied, so it's kept apart.
-pub shared port WindowLock = LockHolder { keep, is_held }
+// The screen copies its state at each key, and goes back to the copy after a panic. A lock can't be
+// copied, and a save can't be taken back, so these are kept apart.
+pub shared port ThisWindow = WindowState { keep_lock, has_lock, expect_games, expects_game }
 
-pub type LockHolder { lock: io.Lock? = none }
+pub type WindowState {
+  lock: io.Lock? = none,
+  // What the saved game may hold, if only this window has changed it. That can be two things, since
+  // a save that fails may still have replaced the file.
+  games: List<List<u8>> = [],
+}
 
-fn LockHolder.keep(edit self, take lock: io.Lock) { @lock = lock }
+fn WindowState.keep_lock(edit self, take lock: io.Lock) { @lock = lock }
 
-fn LockHolder.is_held(self) -> Bool { @lock is not none }
+fn WindowState.has_lock(self) -> Bool { @lock is not none }
 
-default WindowLock = LockHolder {}
+fn WindowState.expect_games(edit self, take games: List<List<u8>>) { @games = games }
+
+fn WindowState.expects_game(self, contents: List<u8>) -> Bool { @games.has(contents) }
+
+default ThisWindow = WindowState {}
 
 pub type SaveFolder {
   // This is none if the environment names no usable place for it.
   path: Path?,
-  // What the saved game may hold, if only this window has changed it. That's more than one thing
-  // after a failure, since a save that fails may still have replaced the file.
-  known_games: List<List<u8>> = [],
   // The wins of the game that was loaded, until they're known to be in the file of bests.
   loaded_wins: Bests = Bests.new(),
 }
@@ -63,17 +70,17 @@ pub fn SaveFolder.hold(self) {
   if not io.exists(folder) { io.make_folders(folder) }
   lock = io.lock("{folder}/", 0s) catch io.Error { reason: :busy, .. } {
     // This window's own lock keeps it out too.
-    if not WindowLock.is_held() { fail Obstacle.other_window }
+    if not ThisWindow.has_lock() { fail Obstacle.other_window }
     return
   }
 
-  WindowLock.keep(lock)
+  ThisWindow.keep_lock(lock)
 }
 
 pub fn SaveFolder.load_game(edit self) -> SavedGame? {
   contents = try @read(:game)
   saved = save_format.decode<SavedGame>(contents) else fail @damaged(:game)
-  @known_games = [contents]
+  ThisWindow.expect_games([contents])
   @loaded_wins = saved.workbench.wins()
   saved
 }
@@ -91,14 +98,14 @@ pub fn SaveFolder.save_game(edit self, saved: SavedGame) {
 
   @hold()
   found = @read(:game)
-  if found is some(game) and not @known_games.has(game) { fail Obstacle.other_game }
+  if found is some(game) and not ThisWindow.expects_game(game) { fail Obstacle.other_game }
 
   // A new game mustn't replace the only record of a win.
   @record(@loaded_wins)
   @loaded_wins = Bests.new()
 
   contents = save_format.encode(saved)
-  @known_games = if found is some(game) { [game, contents] } else { [contents] }
+  ThisWindow.expect_games(if found is some(game) { [game, contents] } else { [contents] })
   io.save(@path_of(:game), contents)
   @record(saved.workbench.wins())
 }

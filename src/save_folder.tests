@@ -37,10 +37,10 @@ test "with no home there's no saved game, and nowhere to save" {
 
 test "only one window has the folder at a time" {
   var first = SaveFolder.new(), second = SaveFolder.new()
-  with WindowLock = LockHolder {} {
+  with ThisWindow = WindowState {} {
     first.hold()
     first.hold()
-    with WindowLock = LockHolder {} {
+    with ThisWindow = WindowState {} {
       expect second.hold() fails Obstacle.other_window
       expect second.save_game(game_of(2)) fails Obstacle.other_window
     }
@@ -55,7 +55,7 @@ test "a folder that was removed is made again, and locked" {
   io.remove_tree("/state")
   folder.save_game(game_of(2))
   expect holds_game(2)
-  with WindowLock = LockHolder {} { expect SaveFolder.new().hold() fails Obstacle.other_window }
+  with ThisWindow = WindowState {} { expect SaveFolder.new().hold() fails Obstacle.other_window }
 }
 
 test "a window that had nowhere to save starts saving, but not over another's game" {
@@ -66,7 +66,7 @@ test "a window that had nowhere to save starts saving, but not over another's ga
 
   io.remove("/state")
   var other = SaveFolder.new()
-  with WindowLock = LockHolder {} { other.save_game(game_of(2)) }
+  with ThisWindow = WindowState {} { other.save_game(game_of(2)) }
   expect late.save_game(game_of(1)) fails Obstacle.other_game
   expect holds_game(2)
 
