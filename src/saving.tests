@@ -402,11 +402,7 @@ test "the bests outlast a damaged game" with scenarios {
   })
 }
 
-// A fault may end the program at any step. Returns whether this text was shown, with no warning.
-fn shows_as_saved(window: HostProcess, keys: Str, text: Str) -> Bool {
-  window.type_text(keys)
-  wait(1s)
-  screen = words_on(window)
+fn shows_as_saved(screen: Str, text: Str) -> Bool {
   screen.contains(text) and not screen.contains("Not saved")
 }
 
@@ -418,21 +414,20 @@ test "whatever fails, a win that was shown as saved is kept, with its best" with
     quit(first)
     window = start_over()
     keys = winning_keys()
-    (was_tested, was_won) = simulate(
-      () => (
-        shows_as_saved(window, "1{enter}", "Score 1 Par"),
-        shows_as_saved(window, keys, "New best!"),
-      )
-    )
-
-    // After a panic, the screen's library takes that key back, so the win may have a score of 0.
-    score = if words_on(window).contains("Score 0, 3 under par") { 0 } else { 1 }
+    (tested, won) = simulate(() => (press(window, "1{enter}"), press(window, keys)))
     window.signal(:kill)
     power_loss()
     best = copy scores()[0]
     screen = words_on(open())
-    expect screen.contains("Score 1 Par") or (screen.contains("Score 0 Par") and not was_tested)
-    expect screen.contains("Solved!") or not was_won
+
+    // The score is 0 if the experiment wasn't saved, or if a panic took its key back.
+    score = if screen.contains("Score 1 Par") { 1 } else { 0 }
+    expect screen.contains("Score {score} Par")
+    if shows_as_saved(tested, "Score 1 Par") { expect score == 1 }
+    if shows_as_saved(won, "New best!") {
+      expect screen.contains("Solved!") and won.contains("Score {score} Par")
+    }
+
     expect screen.contains("Solved!") == screen.contains("New best!")
     expect best == "1 Roll Call: {if screen.contains("Solved!") { score } else { 4 }} (par 3)"
   })
@@ -447,7 +442,7 @@ test "whatever fails, starting over keeps a best that only the old game has" wit
     remove_file(bests_path)  // It's as if the kill had come between the two files.
 
     window = open("--new --level 7")
-    has_started = simulate(() => shows_as_saved(window, "y", "Level 7/10"))
+    has_started = simulate(() => shows_as_saved(press(window, "y"), "Level 7/10"))
     window.signal(:kill)
     power_loss()
     expect scores()[0] == "1 Roll Call: 2 (par 3)"
@@ -472,8 +467,20 @@ test "whatever failed, a window that's still open saves again" with scenarios {
 test "a panic just after the file was replaced doesn't stop later saves" with scenarios {
   on_a_new_machine(() => {
     window = open(seven)
-    faults = "cancel(Disk.sync_yielding, 2), task_panic(Disk.sync, 1)"
-    _ = simulate(replay: faults, () => press(window, "25{enter}"))
+    _ = simulate(replay: "task_panic(Disk.sync_yielding, 2)", () => press(window, "25{enter}"))
     expect press(window, "q").contains("Your game is saved.")
+  })
+}
+
+test "SIGTERM lets a save that's under way finish" with scenarios {
+  on_a_new_machine(() => {
+    window = open(seven)
+    set_disk_fault(:slow(300ms))
+    window.type_text("25{enter}")
+    wait(100ms)
+    window.signal(:term)
+    expect window.wait_for_exit(10s) == 143 and not window.terminal_output().contains("Not saved")
+    set_disk_fault(:ok)
+    expect words_on(open()).contains("Score 1 Par")
   })
 }

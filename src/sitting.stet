@@ -91,5 +91,8 @@ fn Sitting.save(edit self) {
   edit folder = @folder else return
   @app.compare_win(@bests)
   @failure = none
-  folder.save_game(SavedGame { workbench: @app.snapshot() }) catch e { @failure = "{e}" }
+  saved = SavedGame { workbench: @app.snapshot() }
+
+  // Otherwise a signal would cancel the save, and the move would be shown without it.
+  as_cleanup(() => folder.save_game(saved)) catch e { @failure = "{e}" }
 }
