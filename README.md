@@ -95,7 +95,7 @@ with `--seed`. `--scores` lists them, needs no terminal and takes no other optio
   A game that can't set bests earns none, and no action on the workbench changes whether it can.
 - Merging two sets of bests keeps the lower of each, so none is lost or gets worse. A win is a new
   best just when it's lower than the best that it's compared with, or there's none.
-- A save writes nothing until the step that takes the folder's lock has succeeded.
+- A save writes neither file until the step that takes the folder's lock has succeeded.
 
 Apart from that last one, the proofs stop at the workbench's state and the bests in memory, short of
 the keys, the screen and the files. Apart from the one about the menus, they cover calls that return,
