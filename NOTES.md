@@ -1,11 +1,12 @@
 # Notes
 
 ## Open questions
-1. **Should `--new` rescue what it can of damaged bests?** The ticket says that it "starts afresh", and
-   also that a best never gets worse. For now the bests start empty. If I then keep my unfinished
-   game, the levels that it has won count again.
-2. **What should happen to a save that's damaged while I'm playing?** For now it's left as it is, and
-   the screen says "Not saved" until it's moved away or put back.
+1. **What should the line about my theory do when it's too long for the terminal?** It's meant to list
+   each row, but a long enough list would push the bench off the screen, against rule 10. For now it
+   takes every line that it can while the bench keeps two, lists the lowest rows that fit there, and
+   counts the rest: "Your theory gets rows 2, 3, 5 and 40 more wrong." If not even one line is spare,
+   it's left out. That takes a very long theory in a narrow terminal of 28 lines, and a score so long
+   that the header wraps.
 
 ## Rules that must always hold
 1. **A right theory wins, and only a right one.** Right means that it sorts every possible row as
@@ -28,6 +29,10 @@
 14. **A damaged save is never played or overwritten,** and a save that fails leaves the last good one
     whole.
 15. **Practice never reads or changes anything saved.**
+16. **The line about my theory never names a row that my theory gets right.** It says that the theory
+    fits if, and only if, proposing it wouldn't give me a pointer.
+17. **That line tells me nothing that I couldn't work out from the bench and my theory.**
+18. **Only the parts that save can get at a game's saved form,** which holds its secret.
 
 ## Other rules that a player would notice
 - The empty row isn't a row, so two theories that differ only there are the same.
@@ -42,6 +47,8 @@
 - A counterexample costs 2, or guessing would beat testing.
 - A pointer costs nothing. It's to the shortest row that refutes the theory, and the earliest of those.
 - While a wrong theory is being mended, the notice says whether it now gets the marked row right.
+- The line about my theory takes its room from the bench. As it comes, goes, grows or shrinks, a marked
+  row that's in sight stays in sight, and a bench that I've scrolled elsewhere isn't pulled back.
 - If a row is too short to have a place, "the third piece is red" fails it, and "isn't red" passes it.
 - Zero is even. A lone piece is both first and last. An order takes two separate pieces.
 - "Subtler" means a less obvious sort of rule, and not one that takes more experiments, so the levels
@@ -67,6 +74,10 @@
   and not the scorecard's line for the whole game.
 - Damaged bests stop a start with no options, even of a game that can't set any. A damaged game
   doesn't stop `--scores`.
+- After `--new` sets damaged bests aside, they start empty. If I then keep my unfinished game, the
+  levels that it has won count again.
+- A save that's damaged while I'm playing is left as it is, and the screen says "Not saved" until
+  it's moved away or put back.
 - A folder that can't be made or reached is nowhere to save, and has no bests. A file in it that
   can't be read is a damaged save.
 - A window that had nowhere to save starts saving once it can, but never over a game that another
