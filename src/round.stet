@@ -117,7 +117,7 @@ fn Round.record(edit self, row: Row, source: Source) -> Size {
   @bench.size - 1
 }
 
-fn Evidence.refutes(self, theory: Rule) -> Bool { theory.passes(@row) != @passes }
+pub fn Evidence.refutes(self, theory: Rule) -> Bool { theory.passes(@row) != @passes }
 
 // The shortest row is the easiest to check by eye.
 fn Round.shortest_refutation(self, theory: Rule) -> Size? {
