@@ -8,8 +8,12 @@ import ./paint { accent, muted, run, small_piece }
 import ./pieces { longest_row }
 import ./round { Source }
 
-pub fn show(app: App) {
-  ui.row(height: :fill, () => for passes in [true, false] { show_column(app, passes) })
+// Two lines of rows, and a border.
+const least_height = 4
+
+// `below` draws what comes under the bench, and is told how many lines the bench can spare for it.
+pub fn show(app: App, below: fn(Int)) {
+  show_columns(app, true, below)
 
   // Each list would take these keys for itself, and leave none for the other.
   ui.intercept_keys(event => {
@@ -30,8 +34,17 @@ pub fn show(app: App) {
 
 // A list forgets where it was scrolled to as soon as it isn't drawn, so this draws both in no room.
 pub fn keep_out_of_sight(app: App) {
-  ui.row(width: :fixed(0), height: :fixed(0), () => {
-    for passes in [true, false] { show_column(app, passes, is_in_sight: false) }
+  ui.row(width: :fixed(0), height: :fixed(0), () => show_columns(app, false, _ => {}))
+}
+
+fn show_columns(app: App, is_in_sight: Bool, below: fn(Int)) {
+  ui.with_size((columns, lines) => {
+    (_, room) = latest_size((columns, lines), is_in_sight)
+    ui.row(
+      height: :fill,
+      () => for passes in [true, false] { show_column(app, passes, is_in_sight) },
+    )
+    below(room - least_height)
   })
 }
 
@@ -40,13 +53,12 @@ table title(passes: Bool) -> Str {
   false => "✗ Fails"
 }
 
-fn show_column(app: App, passes: Bool, is_in_sight: Bool = true) {
+fn show_column(app: App, passes: Bool, is_in_sight: Bool) {
   name = title(passes)
   bench = app.game.round.bench
   positions = List.filled_by(bench.size, at => at).filter(at => bench[at].passes == passes)
   ui.panel(name, width: :fill, height: :fill, () => ui.with_size((columns, lines) => {
-    // For one pass after it comes back into sight, a column is still said to have no lines.
-    (width, height) = latest_size(if is_in_sight and lines > 0 { (columns, lines) } else { none })
+    (width, height) = latest_size((columns, lines), is_in_sight)
 
     // A column that overflows first puts its rows side by side, and then scrolls. The space after
     // a line's last entry is left for the scroll bar.
@@ -67,8 +79,8 @@ fn show_column(app: App, passes: Bool, is_in_sight: Bool = true) {
   }))
 }
 
-// Returns this size, or if there's none, the last one that the column had.
-fn latest_size(size: (Size, Size)?) -> (Size, Size) {
+// Returns the last size that the element had while it was in sight.
+fn latest_size(size: (Size, Size), is_in_sight: Bool) -> (Size, Size) {
   var latest: (Size, Size) = (0, 0)
   ui.with_state(
     "size",
@@ -77,7 +89,8 @@ fn latest_size(size: (Size, Size)?) -> (Size, Size) {
     try_decode<(Size, Size)>,
     encode_to<(Size, Size)>,
     (edit kept) => {
-      kept = size else kept
+      // For one pass after it comes back into sight, it's still said to have no lines.
+      if is_in_sight and size.1 > 0 { kept = size }
       latest = kept
     },
   )

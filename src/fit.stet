@@ -1,5 +1,7 @@
 // Which rows on the bench a theory gets wrong, and the line that says so. It's given the bench and
 // never the round, so it has nothing to give away.
+import extra/tui
+import ./paint { run }
 import ./round { Evidence, Round }
 import ./rules { Rule }
 
@@ -40,9 +42,31 @@ pub proof fn a_row_that_is_sorted_as_the_secret_sorts_it_is_never_named(
   claim not wrong_rows(round.bench, theory).has(at + 1)
 }
 
-pub fn sentence(wrong: [Int]) -> Text {
-  items = wrong.map(number => "{number}")
-  last = items.last() else return "Your theory fits every row on the bench."
-  if items.size == 1 { return "Your theory gets row {last} wrong." }
-  "Your theory gets rows {items[..items.size - 1].join(", ")} and {last} wrong."
+// Lists every row if there's room, and otherwise as many of the first ones as fit, but at least
+// one.
+pub fn sentence_within(wrong: [Int], width: Size, lines: Size) -> Text {
+  // A row takes at least one column, so a huge list is never put into words just to be measured.
+  most = min(wrong.size, width * lines)
+  if fits_in(sentence(wrong, most), width, lines) { return sentence(wrong, most) }
+
+  var listed = min(wrong.size, 1), too_many = most
+  while listed + 1 < too_many {
+    middle = (listed + too_many) / 2
+    if fits_in(sentence(wrong, middle), width, lines) { listed = middle } else { too_many = middle }
+  }
+
+  sentence(wrong, listed)
+}
+
+fn fits_in(text: Str, width: Size, lines: Size) -> Bool {
+  tui.wrap([run(text)], width).size <= lines
+}
+
+// Names this many of the rows, and counts the rest.
+fn sentence(wrong: [Int], listed: Size) -> Text {
+  var items = wrong[..listed].map(number => "{number}")
+  if listed < wrong.size { items.push("{wrong.size - listed} more") }
+  last = items.pop() else return "Your theory fits every row on the bench."
+  if items.is_empty() { return "Your theory gets row {last} wrong." }
+  "Your theory gets rows {items.join(", ")} and {last} wrong."
 }

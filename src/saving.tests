@@ -169,6 +169,13 @@ test "nor can giving up, or the next deal" with scenarios {
   })
 }
 
+test "a resumed game says which rows its theory gets wrong" with scenarios {
+  on_a_new_machine(() => {
+    kill_at(open(seven), "25{enter}{tab}221bp", "Counterexample")
+    expect words_on(open()).contains("Welcome back. Your theory gets row 4 wrong. ╭ Theory:")
+  })
+}
+
 test "the desk and the row that's set aside come back, and so does a win" with scenarios {
   on_a_new_machine(() => {
     first = open(seven)

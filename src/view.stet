@@ -6,6 +6,7 @@ import ./app { App, Saving }
 import ./bench_view
 import ./dialogs
 import ./experiment_view
+import ./fit
 import ./game { Game, counterexample_cost, giving_up_cost }
 import ./levels { Level }
 import ./outcome_view
@@ -41,11 +42,11 @@ fn show_game(edit app: App, saving: Saving, columns: Size, lines: Size) {
   header(app.game, columns)
   if app.game.is_complete() {
     outcome_view.show_scorecard(app.game, columns)
+    ui.column(padding: (1, 0), () => ui.styled_text(notice(app)))
   } else {
-    bench_view.show(app)
+    bench_view.show(app, spare_lines => show_remarks(app, columns - 2, spare_lines))
   }
 
-  ui.column(padding: (1, 0), () => ui.styled_text(notice(app)))
   if app.game.round.revealed_secret() is some(secret) {
     room = if app.game.is_complete() { lines - lines_beside_last_secret } else { panel_height }
     outcome_view.show(edit app, secret, min(room, panel_height))
@@ -60,6 +61,20 @@ fn show_game(edit app: App, saving: Saving, columns: Size, lines: Size) {
   }
 
   if app.dialog is some(dialog) { dialogs.show(edit app, dialog, saving) }
+}
+
+// Shows the notice, and then at the theory desk, the line about the theory in what room is left.
+fn show_remarks(app: App, width: Size, lines: Int) {
+  round = app.game.round
+  runs = notice(app)
+  room = lines - tui.wrap(runs, width).size
+  ui.column(padding: (1, 0), () => {
+    ui.styled_text(runs)
+    if app.desk is :theory and round.status is :open and room > 0 {
+      wrong = fit.wrong_rows(round.bench, app.editor.theory())
+      ui.text(fit.sentence_within(wrong, width, room))
+    }
+  })
 }
 
 fn show_desk(edit app: App, saving: Saving, columns: Size) {

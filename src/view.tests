@@ -821,7 +821,7 @@ fn is_same_game(a: App, b: App) -> Bool {
 
 // The bench has two lines or more, and each number on it is followed by all of that row's pieces.
 fn expect_bench_is_readable(screen: Str, bench: [Evidence]) {
-  expect screen.lines().count(line => line.contains("││")) >= 2
+  expect bench_height(screen) >= 2
   for line in column(screen, true) + column(screen, false) {
     // The scroll bar can touch a line's last piece.
     words = line.replace("→", "").replace("┃", "").words().list()
@@ -974,7 +974,17 @@ fn words_on(screen: Str, dialog: Dialog?) -> List<Text> {
 fn Player.expect_nothing_is_cut(edit self, keys: Str) {
   screen = @press(keys)
   var roomy = Player { app: @app, session: ui.Session.new((160, 40)), saving: @saving }
-  expect words_on(screen, @app.dialog) == words_on(roomy.press(""), @app.dialog)
+  var whole = roomy.press("")
+  if @app.dialog is none and fit_on(screen).ends_with(" more wrong.") {
+    // The list of wrong rows may count its last ones, once the bench has no more lines to give.
+    ((named, more), (wrong, _)) = (rows_named(screen), rows_named(whole))
+    expect bench_height(screen) == 2
+      and wrong.starts_with(named)
+      and named.size + more == wrong.size
+    whole = whole.replace(fit_lines(whole).join("\n "), fit_on(screen))
+  }
+
+  expect words_on(screen, @app.dialog) == words_on(whole, @app.dialog)
   expect not screen.replace("a row passes when…", "").contains("…")
   if @app.dialog is none and not @app.game.is_complete() {
     expect_bench_is_readable(screen, @app.game.round.bench)
@@ -1156,4 +1166,117 @@ test "the help mentions saving, and leaves the warning in sight in the smallest 
   player.expect_nothing_is_cut("?")
   screen = unwrapped(player.press(""))
   expect ["your game is saved", "--new", "--scores", "Not saved"].all(text => screen.contains(text))
+}
+
+const fits = "Your theory fits every row on the bench."
+
+// Returns the line about the theory, as it's wrapped. It runs up to the next panel.
+fn fit_lines(screen: Str) -> List<Text> {
+  lines = screen.lines()
+  first = lines.find_where(
+    line => line.starts_with(" Your theory fits") or line.starts_with(" Your theory gets")
+  ) else return []
+  count = lines[first..].find_where(line => line.starts_with("╭")) else panic("no panel follows")
+  lines[first..first + count].map(line => Text(line.trim()))
+}
+
+fn fit_on(screen: Str) -> Text { fit_lines(screen).join(" ") }
+
+test "the theory desk alone says which rows the theory gets wrong, for free" {
+  var player = Player.with_seed(:two_locks, 5)
+  opening = player.press("")
+  expect not opening.contains("Your theory")
+
+  screen = player.press(tab)
+  expect theory_on(screen) == "the row has at least 1 red piece" and screen.contains("Score 0")
+  expect screen.contains("when B▲ Y● fails?\n Your theory gets row 1 wrong.\n╭ Theory:")
+  expect player.press(tab) == opening
+}
+
+test "the line takes in each experiment, and a pointer doesn't change it" {
+  var player = Player.with_seed(:two_locks, 5)
+  expect fit_on(player.press("1{enter}{tab}")) == "Your theory gets rows 1 and 3 wrong."
+  expect fit_on(player.press("{tab}55{enter}{tab}")) == "Your theory gets rows 1, 3 and 4 wrong."
+
+  screen = player.press("p")
+  expect screen.contains("\n Look at row 3: R● fails, but your theory says it passes.\n")
+  expect fit_on(screen) == "Your theory gets rows 1, 3 and 4 wrong." and screen.contains("Score 2")
+}
+
+test "the line follows a counterexample and each word, and is gone after a win" {
+  var player = Player.with_seed(:two_locks, 5)
+  expect fit_on(player.press("25{enter}{tab}221b")) == fits
+
+  refuted = player.press("p")
+  expect refuted.contains("Counterexample (+2): R● B● fails") and refuted.contains("Score 3")
+  expect fit_on(refuted) == "Your theory gets row 4 wrong."
+
+  mended = player.press("222")
+  expect theory_on(mended) == "the second piece isn't blue"
+  expect mended.contains("and your theory now agrees.\n")
+  expect fit_on(mended) == "Your theory gets rows 1, 2 and 3 wrong."
+  expect fit_on(player.press("{home}1131c2221b")) == fits
+
+  won = player.press("p")
+  expect won.contains("Solved!") and won.contains("Score 3") and fit_on(won) == ""
+}
+
+test "a long list wraps, and is gone after giving up" {
+  var player = Player.with_seed(:two_locks, 5, (60, 40))
+  for key in 1..=9 { _ = player.press("{key}{enter}") }
+  expect fit_lines(player.press("{tab}31a"))
+    == ["Your theory gets rows 2, 3, 4, 5, 6, 7, 8, 9, 10 and 11", "wrong."]
+  expect not player.press("gy").contains("Your theory")
+}
+
+fn bench_height(screen: Str) -> Size { screen.lines().count(line => line.contains("││")) }
+
+// Returns the rows that the line names, and how many more it counts.
+fn rows_named(screen: Str) -> (List<Int>, Int) {
+  line = fit_on(screen)
+  var numbers = line.replace(",", "").words().filter_map(word => word.to_int())
+  more = if line.ends_with(" more wrong.") {
+    numbers.pop() else panic("there's no count")
+  } else {
+    0
+  }
+
+  (numbers, more)
+}
+
+// It works the wrong rows out as a player would, from the bench and the theory's English.
+fn expect_line_is_true(screen: Str, bench: [Evidence]) {
+  says = read_against(theory_on(screen), bench.map(evidence => evidence.row))
+  wrong = List.filled_by(bench.size, at => at + 1).filter(n => says[n - 1] != bench[n - 1].passes)
+  (named, more) = rows_named(screen)
+  expect (fit_on(screen) == fits) == wrong.is_empty()
+  expect wrong.starts_with(named) and named.size + more == wrong.size
+  expect_bench_is_readable(screen, bench)
+  expect more == 0 or bench_height(screen) == 2
+}
+
+test "a list that would crowd out the bench counts its last rows, until there's room" {
+  var player = Player.new(size: (80, 20))
+  _ = player.fill_bench(90)
+  screen = player.press("{tab}31a")
+  expect fit_lines(screen) == [
+    "Your theory gets rows 2, 3, 5, 6, 8, 9, 11, 12, 14, 15, 17, 18, 20, 21, 23,",
+    "24, 26, 27, 29, 30, 32, 33, 35, 36, 38, 39, 41, 42, 44, 45 and 31 more wrong.",
+  ]
+
+  expect bench_height(screen) == 2
+  expect fit_on(player.resize((80, 22))).ends_with(" 87, 89, 90 and 92 wrong.")
+}
+
+test "a long list is true and leaves the bench two lines, at every width" {
+  set_time_limit(120s)
+  var player = Player.new()
+  player.saving = :not_saved
+  _ = player.fill_bench(200)
+  _ = player.press("{tab}31")
+  for columns in 60..=100 {
+    screen = player.resize((columns, if columns < 80 { 28 } else { 20 }))
+    expect_line_is_true(screen, player.app.game.round.bench)
+    expect not screen.replace("a row passes when…", "").contains("…")
+  }
 }
