@@ -39,10 +39,10 @@ pub fn keep_out_of_sight(app: App) {
 
 fn show_columns(app: App, is_in_sight: Bool, below: fn(Int)) {
   ui.with_size((columns, lines) => {
-    (_, room) = latest_size((columns, lines), is_in_sight)
+    room = measure(columns, lines, is_in_sight).height
     ui.row(
       height: :fill,
-      () => for passes in [true, false] { show_column(app, passes, is_in_sight) },
+      () => for passes in [true, false] { show_column(app, passes, is_in_sight, room) },
     )
     below(room - least_height)
   })
@@ -53,12 +53,13 @@ table title(passes: Bool) -> Str {
   false => "✗ Fails"
 }
 
-fn show_column(app: App, passes: Bool, is_in_sight: Bool) {
+// `room` is the height of the bench and what's below it together.
+fn show_column(app: App, passes: Bool, is_in_sight: Bool, room: Size) {
   name = title(passes)
   bench = app.game.round.bench
   positions = List.filled_by(bench.size, at => at).filter(at => bench[at].passes == passes)
   ui.panel(name, width: :fill, height: :fill, () => ui.with_size((columns, lines) => {
-    (width, height) = latest_size((columns, lines), is_in_sight)
+    Measures { width, height, last_height } = measure(columns, lines, is_in_sight)
 
     // A column that overflows first puts its rows side by side, and then scrolls. The space after
     // a line's last entry is left for the scroll bar.
@@ -72,30 +73,37 @@ fn show_column(app: App, passes: Bool, is_in_sight: Bool) {
       )
     })
 
-    has_changed = ui.has_changed("answer {name}", "{app.answer_count} {width} {height}")
-    if has_changed and app.marked() is some(marked) and positions.find(marked) is some(place) {
-      ui.scroll_to(name, place / per_line)
+    has_changed = ui.has_changed("answer {name}", "{app.answer_count} {width} {room}")
+    if app.marked() is some(marked) and positions.find(marked) is some(place) {
+      // What's below the bench may have just grown over the marked row.
+      is_covered = height <= place / per_line - ui.visible_items(name).0 < last_height
+      if has_changed or is_covered { ui.scroll_to(name, place / per_line) }
     }
   }))
 }
 
-// Returns the last size that the element had while it was in sight.
-fn latest_size(size: (Size, Size), is_in_sight: Bool) -> (Size, Size) {
-  var latest: (Size, Size) = (0, 0)
+// An element's size, and its height in the pass before.
+data Measures { width: Size, height: Size, last_height: Size }
+
+// An element that's out of sight keeps the last size that it had.
+fn measure(columns: Size, lines: Size, is_in_sight: Bool) -> Measures {
+  var measures = Measures { width: 0, height: 0, last_height: 0 }
   ui.with_state(
     "size",
     "",
-    latest,
+    (Size(0), Size(0)),
     try_decode<(Size, Size)>,
     encode_to<(Size, Size)>,
     (edit kept) => {
+      last_height = kept.1
+
       // For one pass after it comes back into sight, it's still said to have no lines.
-      if is_in_sight and size.1 > 0 { kept = size }
-      latest = kept
+      if is_in_sight and lines > 0 { kept = (columns, lines) }
+      measures = Measures { width: kept.0, height: kept.1, last_height }
     },
   )
 
-  latest
+  measures
 }
 
 fn line(app: App, positions: [Int], room_for_source: Int) -> List<Run> {

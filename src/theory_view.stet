@@ -18,11 +18,13 @@ const menu_rows = 4
 const menu_gap = 2
 const tag_width = 10
 
-pub fn show(edit app: App) {
+pub fn show(edit app: App, columns: Size) {
+  // Asking the layout for this would leave the panel short for a pass, which scrolls the bench.
+  width = columns - 4
   ui.panel("Theory: a row passes when…", height: :fit, padding: (1, 0), () => {
     show_sentence(app.editor)
-    show_advice(app.editor)
-    show_menu(app.editor)
+    show_advice(app.editor, width)
+    show_menu(app.editor, width)
   })
 
   for at, choice in app.editor.menu() {
@@ -68,11 +70,9 @@ fn blank(text: Str, has_cursor: Bool) -> Run {
 }
 
 // The advice is set into a line across the panel, and wraps if it doesn't fit.
-fn show_advice(editor: Editor) {
+fn show_advice(editor: Editor, width: Int) {
   text = "─ {advice(editor)} "
-  ui.with_size(height: :fit, (width, _) => {
-    ui.text(text + "─".repeat(max(0, width - text.char_count())), style: muted)
-  })
+  ui.text(text + "─".repeat(max(0, width - text.char_count())), style: muted)
 }
 
 fn advice(editor: Editor) -> Str {
@@ -84,7 +84,7 @@ fn advice(editor: Editor) -> Str {
   }
 }
 
-fn show_menu(editor: Editor) {
+fn show_menu(editor: Editor, width: Int) {
   if editor.current() is none {
     return ui.column(height: :fixed(menu_rows), padding: (0, 1), () => {
       ui.styled_text(
@@ -96,17 +96,15 @@ fn show_menu(editor: Editor) {
 
   menu = editor.menu()
   items = List.filled_by(menu.size, at => menu_item(editor, menu[at], at))
-  ui.with_size(height: :fit, (width, _) => {
-    var rows = menu_rows
-    while rows < items.size and menu_width(items, rows) > width { rows *= 2 }
-    ui.row(
-      height: :fixed(rows),
-      gap: menu_gap,
-      () => for column in items.chunks(rows) {
-        ui.column(width: :fit, () => for item in column { ui.styled_text(item, wraps: false) })
-      },
-    )
-  })
+  var rows = menu_rows
+  while rows < items.size and menu_width(items, rows) > width { rows *= 2 }
+  ui.row(
+    height: :fixed(rows),
+    gap: menu_gap,
+    () => for column in items.chunks(rows) {
+      ui.column(width: :fit, () => for item in column { ui.styled_text(item, wraps: false) })
+    },
+  )
 }
 
 fn menu_width(items: [List<Run>], rows: Size) -> Int {

@@ -17,7 +17,7 @@ import ./rules { Rule }
 import ./terminal_size
 import ./theory_view
 
-// Every panel under the bench has this height, so the evidence never moves.
+// Every panel under the bench has this height, so the screen keeps its shape.
 const panel_height = 10
 
 // In a short terminal, the last secret's panel gives up its blank lines to leave this many for the
@@ -84,7 +84,7 @@ fn show_desk(edit app: App, saving: Saving, columns: Size) {
       footer(experiment_view.help + [("Tab", "theory")] + round_help, saving, columns)
     }
     :theory => {
-      theory_view.show(edit app)
+      theory_view.show(edit app, columns)
       footer(theory_view.help + [("Tab", "test")] + round_help, saving, columns)
     }
   }

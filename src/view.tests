@@ -1280,3 +1280,35 @@ test "a long list is true and leaves the bench two lines, at every width" {
     expect not screen.replace("a row passes when…", "").contains("…")
   }
 }
+
+test "a marked row stays in sight as the line takes room from the bench" {
+  set_time_limit(120s)
+  var player = Player.new(size: each((80, 20), (80, 24), (60, 28)))
+  count = each(4, 11, 60, 120)
+  _ = player.fill_bench(count)
+  for key in "{tab}31a1{tab}{tab}".chars { expect player.press("{key}").contains("→{count + 2} ") }
+}
+
+test "the line doesn't pull a bench that has been scrolled back to its marked row" {
+  var player = Player.new()
+  _ = player.fill_bench(60)
+  top = copy column(player.press(page_up), false)[..2]
+  for keys in [tab, "221t", "{home}31a", tab] {
+    expect column(player.press(keys), false).starts_with(top)
+  }
+}
+
+test "the bench above a long list is scrolled as it was, once the terminal is large enough again" {
+  var player = Player.new()
+  _ = player.fill_bench(60)
+  before = player.press("{tab}31a{each("", page_up, page_down.repeat(9))}")
+  _ = player.resize(each((200, 15), (40, 60)))
+  expect player.resize((80, 24)) == before
+}
+
+test "resizing the terminal goes back to the marked row" {
+  var player = Player.new()
+  _ = player.fill_bench(60)
+  expect not player.press("{each("", tab)}{page_up.repeat(9)}").contains("→62 ")
+  expect player.resize(each((80, 20), (80, 25), (60, 28))).contains("→62 ")
+}
