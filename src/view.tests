@@ -1245,8 +1245,9 @@ fn rows_named(screen: Str) -> (List<Int>, Int) {
 }
 
 // It works the wrong rows out as a player would, from the bench and the theory's English.
-fn expect_line_is_true(screen: Str, bench: [Evidence]) {
-  says = read_against(theory_on(screen), bench.map(evidence => evidence.row))
+fn expect_line_is_true(screen: Str, app: App) {
+  bench = app.game.round.bench
+  says = read_against(wording.sentence(app.editor.theory()), bench.map(evidence => evidence.row))
   wrong = List.filled_by(bench.size, at => at + 1).filter(n => says[n - 1] != bench[n - 1].passes)
   (named, more) = rows_named(screen)
   expect (fit_on(screen) == fits) == wrong.is_empty()
@@ -1276,7 +1277,7 @@ test "a long list is true and leaves the bench two lines, at every width" {
   _ = player.press("{tab}31")
   for columns in 60..=100 {
     screen = player.resize((columns, if columns < 80 { 28 } else { 20 }))
-    expect_line_is_true(screen, player.app.game.round.bench)
+    expect_line_is_true(screen, player.app)
     expect not screen.replace("a row passes when…", "").contains("…")
   }
 }
@@ -1311,4 +1312,48 @@ test "resizing the terminal goes back to the marked row" {
   _ = player.fill_bench(60)
   expect not player.press("{each("", tab)}{page_up.repeat(9)}").contains("→62 ")
   expect player.resize(each((80, 20), (80, 25), (60, 28))).contains("→62 ")
+}
+
+type Tinker = press(u8) | type_theory(Rule) | nearly_win(Piece) | test_row(Row) | resize(u8, u8)
+type Tinkering = List<Tinker> where it.size <= 15
+
+test "the line is true of the theory as it's shown, and foretells a pointer" (
+  level: Level,
+  seed: u64,
+  steps: Tinkering,
+) {
+  set_time_limit(120s)
+  var player = Player.with_seed(level, seed, (80, 20))
+  _ = player.fill_bench(each(0, 100))
+  _ = player.press(tab)
+  for step in steps {
+    screen = match step {
+      :press(key) => player.press([up, down, left, right, "1", "2", "3", "b", "t"][key % 9])
+      :type_theory(theory) => player.press(home + keys_for(theory))
+      :nearly_win(piece) => player.press(home + keys_for(near_miss(peek(player.app.game), piece)))
+      :test_row(row) => player.press("{tab}{row_keys(row)}{enter}{tab}")
+      :resize(wider, taller) =>
+        player.resize((60 + wider % 40, taller % 8 + if wider % 40 < 20 { 28 } else { 20 }))
+    }
+
+    expect_line_is_true(screen, player.app)
+    if player.app.marked() is some(at) { expect screen.contains("→{at + 1} ") }
+
+    var proposer = copy player.app
+    proposer.propose()
+    expect (fit_on(screen) == fits) == (proposer.notice is not :verdict(:refuted_by(_)))
+  }
+}
+
+test "the line gives way to the bench only if the header wraps too, on the most crowded screen" {
+  set_time_limit(120s)
+  (times_given_up, has_line) = each((0, true), (200, false))
+  var player = Player.new(:likeness, (60, 28))
+  player.saving = :not_saved
+  player.give_up_often(times_given_up)
+  kind = Kind { color: :yellow, shape: :triangle }
+  clause = Clause { phrase: :more(kind, kind), is_negated: true }
+  screen = player.press("{tab}{keys_for(:joined(clause, :just_one, clause))}p{right}{right}")
+  expect bench_height(screen) == 2 and not screen.replace("a row passes when…", "").contains("…")
+  expect fit_on(screen) == if has_line { "Your theory gets row 1 wrong." } else { "" }
 }
