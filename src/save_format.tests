@@ -1,5 +1,6 @@
+import codec
 import ./app { App }
-import ./helpers { peek }
+import ./helpers { peek, row_of }
 import ./levels { Level }
 import ./wording
 
@@ -37,4 +38,25 @@ test "a save has none of its secret's words" {
   for word in wording.sentence(peek(app.game)).words() {
     expect word.size < 3 or not contents.contains(word)
   }
+}
+
+// The first version that saved wrote this, after `--new --level 7 --seed 5` and a few moves.
+const early_save = [
+  "cEZxN4FGBYf6ME815VC7h06V6cx13qIC5UQmX8CHVcAowMCHVcA2d+AAwInShKINv2LqoDCtZB+FhVWmhDizBx+VZ5yx",
+  "l1WMDh/tU2DQszzFih9HRPb9sE+6hIK6QkR8A8Bm4mCDbQ+kzdfcw00ZguE88//DReTAmTkBguVEJl/AqFjgAMAjBILh",
+  "PPP/wq1CwCV/guVEJl/gwDZ3AMCXF6QDFzJ1WWCwwJ1OogLlRCZfwKhYwPZhwIdVwDZ3AcCdTqIC5UQmX8CHVcA2d8Co",
+  "WMD2YQDAMPCiAuVEJl/Ah1XAKMDAh1XANncBwAWyogLlRCZfwKhYwCjAwKhYwDZ3AIJ8CK1CowLlRCZfwKhYwCjAwKhY",
+  "wDZ3wKhYwPZhAoQGVTnROv6P/4LhPPP/wq1CwMCQguVEJl/gwCjAAACC4Tzz/8KtQsAlf4LlRCZf4MA2dwDg",
+].join("")
+
+test "an early save still resumes, and is saved again as the same bytes" {
+  contents = codec.from_base64(early_save) else panic("it isn't base64")
+  saved = decode<SavedGame>(contents) else panic("it didn't read back")
+  var app = App.resume(saved.workbench)
+  expect saved_game(app) == contents
+  expect app.game.current.score == 3 and app.game.round.bench[3].row == row_of("rc bc")
+  expect peek(app.game) == peek(App.new(:two_locks, 5).game)
+  expect wording.sentence(app.editor.theory()) == "the second piece is blue"
+  app.recall(2)  // Row 3 was on the desk, and row 4 came after.
+  expect app.draft == row_of("rc bc yc")
 }
