@@ -8,7 +8,6 @@ limits src/main.stet
   // A copy of the game would give its secret away, by being given up or by judging rows and
   // theories for free. So each move has one path from its key to the round.
   only src/main may use src/app.App.new
-  only src/sitting may use src/app.App.snapshot, src/app.App.resume
   only src/experiment_view may use src/app.App.test_draft
   only src/theory_view may use src/app.App.propose
   only src/dialogs may use src/app.App.give_up
@@ -17,3 +16,8 @@ limits src/main.stet
   only src/app may use src/game.Game.experiment, src/game.Game.propose, src/game.Game.give_up
   only src/game may use src/round.Round.new
   only src/game may use src/round.Round.experiment, src/round.Round.propose, src/round.Round.give_up
+  // A snapshot's bytes hold the secret. So there's one path between the round and its file, too.
+  only src/game may use src/round.Round.snapshot, src/round.Round.resume
+  only src/app may use src/game.Game.snapshot, src/game.Game.resume
+  only src/save_folder may use src/app.App.snapshot, src/app.App.resume, src/save_format.stet
+  only src/save_folder may use src/save_folder.ThisWindow, src/save_folder.ThisWindow.implement

@@ -2,7 +2,7 @@
 import bytes { Bytes }
 import ./bests { Bests, Goal, Standing }
 import ./editor { Editor }
-import ./game { Game }
+import ./game { Game, GameSnapshot }
 import ./levels { Level }
 import ./pieces { Piece, Row, longest_row }
 import ./round { Finding, Verdict }
@@ -76,7 +76,7 @@ pub fn App.new(level: Level, seed: u64, sets_bests: Bool = false) -> App {
 
 // The part of the workbench that outlasts a sitting.
 pub type Snapshot {
-  pub readonly game: Game,
+  game: GameSnapshot,
   sets_bests: Bool,
   standing: Standing?,
   draft: List<Piece>,
@@ -88,7 +88,7 @@ pub type Snapshot {
 
 pub Snapshot is Bytes
 
-pub fn Snapshot.wins(self) -> Bests {
+pub fn App.wins(self) -> Bests {
   claim if @sets_bests {
     identical(result, Bests.won_in(@game))
   } else {
@@ -100,7 +100,7 @@ pub fn Snapshot.wins(self) -> Bests {
 
 pub fn App.snapshot(self) -> Snapshot {
   Snapshot {
-    game: @game,
+    game: @game.snapshot(),
     sets_bests: @sets_bests,
     standing: @standing,
     draft: @draft,
@@ -111,7 +111,8 @@ pub fn App.snapshot(self) -> Snapshot {
 }
 
 pub fn App.resume(take snapshot: Snapshot) -> App {
-  Snapshot { game, sets_bests, standing, draft, recalled, editor, desk } = take snapshot
+  Snapshot { game: saved, sets_bests, standing, draft, recalled, editor, desk } = take snapshot
+  game = Game.resume(saved)
   notice: Notice = match game.round.status {
     :open => :welcome_back
     :won => :verdict(:win)

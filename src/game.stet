@@ -3,7 +3,7 @@ import bytes { Bytes }
 import random { Rng }
 import ./levels { Level }
 import ./pieces { Row }
-import ./round { Finding, Round, Status, Verdict }
+import ./round { Finding, Round, RoundSnapshot, Status, Verdict }
 import ./rules { Rule }
 import ./search { are_equivalent, shortest_difference }
 
@@ -45,7 +45,26 @@ pub type Game {
     identical(self, old self) or @progress() != (old self).progress()
   }
 
-pub Game is Bytes
+// A game as it's saved. As with a round, only the snapshot can be turned into bytes.
+pub type GameSnapshot {
+  current: LevelScore,
+  earlier: List<LevelScore> = [],
+  round: RoundSnapshot,
+  rng: Rng,
+}
+  claim @current.level.allows(@round.true_secret())
+  claim @round.bench.size >= 2 and @round.bench[0].passes and not @round.bench[1].passes
+
+pub GameSnapshot is Bytes
+
+pub fn Game.snapshot(self) -> GameSnapshot {
+  GameSnapshot { current: @current, earlier: @earlier, round: @round.snapshot(), rng: @rng }
+}
+
+pub fn Game.resume(take snapshot: GameSnapshot) -> Game {
+  GameSnapshot { current, earlier, round, rng } = take snapshot
+  Game { current, earlier, round: Round.resume(round), rng }
+}
 
 // A round that was open still has its level, its secret and all of its evidence.
 pub spec fn Game.keeps_open_round(self, before: Game) -> Bool {

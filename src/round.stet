@@ -21,7 +21,21 @@ pub type Round { secret: Rule, pub readonly bench: List<Evidence>, pub readonly 
   // The secret stays fixed, and evidence is never changed or removed.
   claim every method { @secret == old @secret and @bench.starts_with(old @bench) }
 
-pub Round is Bytes
+// A round as it's saved. Its bytes give the secret away, so package.stet limits who can get one.
+// Round itself must have no line for a format, since the screen could use it.
+pub type RoundSnapshot { secret: Rule, pub readonly bench: List<Evidence>, status: Status }
+  claim every evidence in @bench { evidence.passes == @secret.passes(evidence.row) }
+
+pub RoundSnapshot is Bytes
+
+pub fn Round.snapshot(self) -> RoundSnapshot {
+  RoundSnapshot { secret: @secret, bench: @bench, status: @status }
+}
+
+pub fn Round.resume(take snapshot: RoundSnapshot) -> Round {
+  RoundSnapshot { secret, bench, status } = take snapshot
+  Round { secret, bench, status }
+}
 
 pub fn Round.new(secret: Rule, given: [Row]) -> Round {
   claim result.secret == secret and result.status is :open
@@ -96,8 +110,10 @@ pub fn Round.give_up(edit self) {
   @status = :given_up
 }
 
-// Claims in other modules can speak of the secret through this. No code can call it.
+// Claims in other modules can speak of the secret through these. No code can call them.
 pub spec fn Round.true_secret(self) -> Rule { @secret }
+
+pub spec fn RoundSnapshot.true_secret(self) -> Rule { @secret }
 
 // With these two, a caller can claim that it passes a move on, and the answer back, unchanged.
 pub spec fn Round.after_experiment(self, row: Row) -> (Round, Finding) {

@@ -4,6 +4,7 @@
 // with its game first, and counts from then on, even if the program stops before the second file.
 import io
 import settings
+import ./app { App }
 import ./bests { Bests }
 import ./save_format { SavedGame }
 
@@ -77,12 +78,13 @@ pub fn SaveFolder.hold(self) {
   ThisWindow.keep_lock(lock)
 }
 
-pub fn SaveFolder.load_game(edit self) -> SavedGame? {
+pub fn SaveFolder.load_game(edit self) -> App? {
   contents = try @read(:game)
   saved = save_format.decode<SavedGame>(contents) else fail @damaged(:game)
   ThisWindow.expect_games([contents])
-  @loaded_wins = saved.workbench.wins()
-  saved
+  app = App.resume(saved.workbench)
+  @loaded_wins = app.wins()
+  app
 }
 
 // Call this after `load_game`, so that it counts that game's wins.
@@ -93,7 +95,7 @@ pub fn SaveFolder.load_bests(self) -> Bests {
 }
 
 // It leaves a game that this window hasn't loaded or saved, which is damaged or another window's.
-pub fn SaveFolder.save_game(edit self, saved: SavedGame) {
+pub fn SaveFolder.save_game(edit self, app: App) {
   claim before io.save(_, _) { SaveFolder.hold returned _ }
 
   @hold()
@@ -104,10 +106,10 @@ pub fn SaveFolder.save_game(edit self, saved: SavedGame) {
   @record(@loaded_wins)
   @loaded_wins = Bests.new()
 
-  contents = save_format.encode(saved)
+  contents = save_format.encode(SavedGame { workbench: app.snapshot() })
   ThisWindow.expect_games(if found is some(game) { [game, contents] } else { [contents] })
   io.save(@path_of(:game), contents)
-  @record(saved.workbench.wins())
+  @record(app.wins())
 }
 
 fn SaveFolder.record(self, wins: Bests) {

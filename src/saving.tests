@@ -4,6 +4,7 @@ import server/scenarios {
   CommandResult, HostProcess, becomes_true, main_host, power_loss, remove_file, read_file_bytes,
   run_command, set_disk_fault, start_command, wait, write_file,
 }
+import ./app { App }
 import ./helpers { keys_for, peek }
 import ./main
 import ./save_format { SavedGame }
@@ -303,7 +304,7 @@ fn scores() -> List<Text> {
 fn winning_keys() -> Text {
   contents = read_file_bytes(game_path) else panic("there's no saved game")
   saved = save_format.decode<SavedGame>(contents) else panic("it's damaged")
-  "{tab}{keys_for(peek(saved.workbench.game))}p"
+  "{tab}{keys_for(peek(App.resume(saved.workbench).game))}p"
 }
 
 // Adds this much to the score, and then wins. No row of one piece is ever given.

@@ -4,7 +4,6 @@ import ./app { App, Saving }
 import ./bests { Bests }
 import ./game { Progress }
 import ./save_folder { Damaged, Obstacle, SaveFolder }
-import ./save_format { SavedGame }
 import ./view
 
 pub data InUse {}
@@ -47,8 +46,8 @@ pub fn Sitting.open(take fresh: App, is_new: Bool) -> Sitting {
     Bests.new()
   }
 
-  if saved is some(last) and not last.workbench.game.is_complete() {
-    var app = App.resume(last.workbench)
+  if saved is some(last) and not last.game.is_complete() {
+    var app = copy last
     if not is_new { return Sitting { app, folder, bests } }
     app.dialog = :start_over
     return Sitting { app, offered: fresh, folder, bests }
@@ -91,8 +90,7 @@ fn Sitting.save(edit self) {
   edit folder = @folder else return
   @app.compare_win(@bests)
   @failure = none
-  saved = SavedGame { workbench: @app.snapshot() }
 
   // Otherwise a signal would cancel the save, and the move would be shown without it.
-  as_cleanup(() => folder.save_game(saved)) catch e { @failure = "{e}" }
+  as_cleanup(() => folder.save_game(@app)) catch e { @failure = "{e}" }
 }
