@@ -12,6 +12,8 @@ pub fn wrong_rows(bench: [Evidence], theory: Rule) -> List<Int> {
     result.has(at + 1) == (theory.passes(evidence.row) != evidence.passes)
   }
 
+  claim result.is_empty()
+    == every evidence in bench { theory.passes(evidence.row) == evidence.passes }
   claim every at in 1..result.size { result[at - 1] < result[at] }
 
   var numbers = List<Int>()
