@@ -21,3 +21,6 @@ limits src/main.stet
   only src/app may use src/game.Game.snapshot, src/game.Game.resume
   only src/save_folder may use src/app.App.snapshot, src/app.App.resume, src/save_format.stet
   only src/save_folder may use src/save_folder.ThisWindow, src/save_folder.ThisWindow.implement
+  // Whoever starts a save could catch its bytes with a disk of its own.
+  only src/sitting may use src/save_folder.SaveFolder.save_game
+  only src/main may use src/sitting.stet

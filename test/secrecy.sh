@@ -11,9 +11,9 @@ expect_refused() {
   shift
   for attempt in "$@"; do
     {
-      printf 'import %s\n' bytes ./save_folder ./save_format
+      printf 'import %s\n' bytes ./save_folder ./save_format ./sitting
       cat "$project/src/view.stet"
-      printf '\npub fn peek(seen: App) { _ = %s }\n' "$attempt"
+      printf '\npub fn pry(seen: App, edit folder: save_folder.SaveFolder) { _ = %s }\n' "$attempt"
     } > src/view.stet
     stet check src/main.stet > report 2>&1 || true
     if ! grep -q "^src/view.stet:.*error: $error" report; then
@@ -29,6 +29,7 @@ expect_refused unmet-trait \
 expect_refused over-limits \
   'seen.snapshot()' 'seen.game.snapshot()' 'seen.game.round.snapshot()' \
   'save_format.decode<save_format.SavedGame>([])' 'save_folder.ThisWindow.expects_game([])' \
+  'folder.save_game(seen)' 'sitting.Sitting.open(seen, true)' \
   'bytes.try_decode<app.Snapshot>([]).map(forged => App.resume(forged))' \
   'bytes.try_decode<game.GameSnapshot>([]).map(forged => Game.resume(forged))' \
   'bytes.try_decode<round.RoundSnapshot>([]).map(forged => round.Round.resume(forged))'
