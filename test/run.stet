@@ -62,9 +62,12 @@ fn main() {
   second = exec.run(program, exec.Start { settings: state_folder() }, timeout: 10s)
   if not second.error.contains("open in another window") { panic("a second window got in") }
 
+  // Whatever the secret is, "the first piece is blue" gets hundreds of these rows wrong.
+  terminal.add("\t211b\x1b[H".bytes)
+  wait_for(terminal, edit screen, "more wrong.")
+
   // On the first level, the row has either at least 1 or exactly 0 of some color or shape. Once one
   // of those theories has won, the rest of these keys do nothing.
-  terminal.add("\t".bytes)
   for kind in "rbycts".chars { terminal.add("1111{kind}p1120{kind}p".bytes) }
   wait_for(terminal, edit screen, "New best!")
   terminal.add("n".bytes)
