@@ -58,8 +58,9 @@
 - Giving up shows the secret, and deals another on the same level. The level's score carries on.
 - The next secret is never the one that was just shown.
 - Giving up and quitting ask first. Ctrl-C, and `q` on the scorecard, don't.
-- In a terminal that's large enough, nothing is cut off, and the bench has at least two lines unless
-  the scorecard has taken its place. Under 80 columns, the scorecard is one list and not two halves.
+- In a terminal that's large enough, nothing is cut off but the line about my theory (question 1), and
+  the bench has at least two lines unless the scorecard has taken its place. Under 80 columns, the
+  scorecard is one list and not two halves.
 - Where the bench has no room for the word "counterexample", it says "(+2)".
 - A terminal that's too small drops Ctrl-Z along with the other keys. Once it's large enough again,
   the bench is scrolled as if it had never been too small.

@@ -28,6 +28,17 @@ For example, Tab `2` `1` `1` `t` `p` proposes that the first piece is a triangle
 phrase, or two that are joined by "and", "or" or "or (but not both)". Phrases speak of counts,
 places, order, likeness, variety, more and fewer, and even and odd, and each can be negated.
 
+At the theory desk, a line under the notice checks your theory against the whole bench, including
+rows that are scrolled out of sight:
+
+    Your theory fits every row on the bench.
+    Your theory gets rows 1, 3 and 4 wrong.
+
+It lists each row that your theory puts in the other column, and changes with each word that you pick
+and each new row. It's free, and knows only what you do, so a theory that fits may still earn a
+counterexample. A long list wraps. If it would leave the bench less than two lines, it counts its
+last rows, as in "and 31 more wrong.", and a larger terminal shows more of them.
+
 As in golf, a low score is a good one. An experiment adds 1, a new counterexample adds 2, and giving
 up adds 5. Finish a level within par for three stars, or within twice par for two.
 
@@ -68,6 +79,9 @@ with `--seed`. `--scores` lists them, needs no terminal and takes no other optio
 - Any other theory gets either a pointer to a row on the bench that refutes it, or, only if there's
   no such row, a new counterexample. No shorter row is a counterexample. A pointer is to the
   shortest such row on the bench, and the earliest of those.
+- The rows that are found for the line about a theory are just those on the bench that it gets wrong,
+  lowest first and once each. There are none if, and only if, proposing it wouldn't give a pointer.
+  Putting them into words and on the screen is only tested.
 - The row and the theory that the workbench holds are the ones that get judged, and the answer comes
   back to it unchanged. It starts at the level that it's given, and building a row or switching
   desks never changes the game.
@@ -75,7 +89,7 @@ with `--seed`. `--scores` lists them, needs no terminal and takes no other optio
   row puts it back on the desk. While it's set aside in an open round, only testing a row loses it.
   Testing a row and starting the next round both leave no row behind.
 - The bench records each row as the secret sorts it. No action on the workbench changes an open
-  round's secret, or changes or loses one of its rows. Except in the bytes that are saved, the round
+  round's secret, or changes or loses one of its rows. Except in its snapshot for saving, the round
   doesn't give its secret out until it's won or given up.
 - A secret fits its level's hint, as hints.stet reads the hint's words. It has one phrase up to level
   6 and two after that, and never names one exact piece.
@@ -101,6 +115,22 @@ Apart from that last one, the proofs stop at the workbench's state and the bests
 the keys, the screen and the files. Apart from the one about the menus, they cover calls that return,
 and don't rule out a panic.
 
+## What keeps the secret from the screen's code
+The compiler enforces these, and test/secrecy.sh checks that it refuses the ways to a saved form.
+- An open round's secret is private to round.stet. The workbench, the game and the round that the
+  screen is given can't be turned into bytes. Only their snapshots can.
+- package.stet lets only one module take each snapshot or resume from it, and only save_folder.stet
+  use files. It also lets only one module call each move, so no other can peek by playing a copy of
+  the game.
+
+This remains:
+- The parts that save could read the secret. game.stet, app.stet, save_folder.stet and
+  save_format.stet handle a snapshot, and sitting.stet and main.stet start a save. Nothing stops one
+  of them from passing the secret on.
+- A module that may make a move, as four of the screen's do, could still play a copy of the game.
+- Any module could read a `--seed` from the command line, and deal the same secrets again.
+- Anyone who can read game.save can decode it.
+
 ## What's checked as it runs
 The dealer tries each secret on 200 random rows, and draws again unless each column gets 30 of them.
 If the secret has two phrases, it also has to differ from each phrase alone on 20. It's proved that
@@ -117,12 +147,14 @@ row's reverse if that fails. That the dealer always finds a secret is only teste
   them, and the theory, its advice and the row being built on screens as narrow as 60 columns.
 - The terminal's size. Games are resized at random, and have to stay the same as a twin that never
   saw a small terminal. At random sizes that are allowed, a screen has to have the same words as a
-  very large one, and a bench of two lines or more with every row whole. So do the longest theories,
-  a long secret of each level and the scorecard, at the smallest sizes.
+  very large one, except for a shortened list of wrong rows, and a bench of two lines or more with
+  every row whole. So do the longest theories, a long secret of each level and the scorecard, at the
+  smallest sizes.
 - That the screen gives nothing away early. Games with different secrets and the same bench get the
-  same keys, and have to look the same. package.stet lets only one module call each move, so no
-  other can peek by playing a copy of the game. The ones that it lists still could, and any module
-  could pick the secret out of a game's bytes.
+  same keys, and have to look the same.
+- The line about a theory. In random games at random sizes, it's compared with what the theory's
+  English says of the bench, and with what proposing would do. The code that words it is given only
+  the bench, the theory and the room that it has.
 - That secrets are varied, that they're fair on rows that the dealer didn't try, and that a secret
   of two phrases is never just the opposite of one of them.
 - That par can be made on every level, by a player who knows all of the level's secrets.
@@ -138,8 +170,8 @@ Nothing checks that the pars suit a person, or that each level is subtler than t
 ## The code
 In src/, rules.stet says what rules mean, search.stet compares two, and round.stet judges theories.
 levels.stet deals secrets and game.stet keeps score. menus.stet, editor.stet and wording.stet build
-a theory and put it into English. app.stet is the workbench's state, and view.stet draws it if
-terminal_size.stet says that there's room.
+a theory and put it into English, and fit.stet says which rows it gets wrong. app.stet is the
+workbench's state, and view.stet draws it if terminal_size.stet says that there's room.
 
 sitting.stet resumes the game and decides when to save it. save_folder.stet has the files and their
 lock, save_format.stet their bytes, and bests.stet the best scores. saved/ records the saved types,

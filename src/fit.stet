@@ -44,8 +44,7 @@ pub proof fn a_row_that_is_sorted_as_the_secret_sorts_it_is_never_named(
   claim not wrong_rows(round.bench, theory).has(at + 1)
 }
 
-// Lists every row if there's room, and otherwise as many of the first ones as fit, but at least
-// one.
+// Lists every row if there's room. Otherwise it lists as many as fit, but at least one.
 pub fn sentence_within(wrong: [Int], width: Size, lines: Size) -> Text {
   // A row takes at least one column, so a huge list is never put into words just to be measured.
   most = min(wrong.size, width * lines)
