@@ -73,24 +73,28 @@ with `--seed`. `--scores` lists them, needs no terminal and takes no other optio
   `q`.
 
 ## What's proved
-- Every rule sorts every row as meaning.stet says, which spells out each phrase a second time, and
-  shares no code with the game's version.
+These are proved of the game and the bests in memory. Reading keys, wording and drawing the screen,
+and saving and loading the files are only tested. Except for building a rule from the menus, the
+proofs don't rule out a panic.
+
+- Every rule sorts every row as its phrases' definitions say. Those are in meaning.stet, and share no
+  code with the game's version.
 - A theory wins if, and only if, it sorts every possible row as the secret does.
 - Any other theory gets either a pointer to a row on the bench that refutes it, or, only if there's
   no such row, a new counterexample. No shorter row is a counterexample. A pointer is to the
   shortest such row on the bench, and the earliest of those.
-- The rows that are found for the line about a theory are just those on the bench that it gets wrong,
-  lowest first and once each. There are none if, and only if, proposing it wouldn't give a pointer.
-  Putting them into words and on the screen is only tested.
-- The row and the theory that the workbench holds are the ones that get judged, and the answer comes
-  back to it unchanged. It starts at the level that it's given, and building a row or switching
-  desks never changes the game.
+- Checking a theory against the bench finds just the rows that it gets wrong, lowest first and once
+  each. It finds none if, and only if, proposing the theory wouldn't give a pointer.
+- The row and the theory on your desks are the ones that get judged, and the answer comes back
+  unchanged. A game starts at the level that it's given, and building a row or switching desks never
+  changes it.
 - Stepping through the bench never loses the row that was being built, and stepping past the newest
   row puts it back on the desk. While it's set aside in an open round, only testing a row loses it.
   Testing a row and starting the next round both leave no row behind.
 - The bench records each row as the secret sorts it. No action on the workbench changes an open
-  round's secret, or changes or loses one of its rows. Except in its snapshot for saving, the round
-  doesn't give its secret out until it's won or given up.
+  round's secret, or changes or loses one of its rows.
+- A round that's asked to reveal its secret refuses until it's won or given up. That there's no other
+  way to the secret isn't proved: see the next section.
 - A secret fits its level's hint, as hints.stet reads the hint's words. It has one phrase up to level
   6 and two after that, and never names one exact piece.
 - A round opens with one row that passes and one that fails. Its secret is never the last round's,
@@ -101,33 +105,34 @@ with `--seed`. `--scores` lists them, needs no terminal and takes no other optio
   giving up 5. A repeated row, a pointer, a win and the next round add nothing. A win leads to the
   next level, and giving up keeps the level and its score.
 - Three stars mean within par, and two mean within twice par, so a better score never costs a star.
-- A workbench that's resumed from its snapshot has the same game, dealer, theory, rows and desk, and
-  the same comparison of a win with its best. Every move that changes the game changes its level,
-  its score or whether its round is open, won or given up, which is what makes a save due.
+- A snapshot, which is the copy of a game that's taken for saving, resumes with the same secret, bench,
+  scores, later deals, theory, half-built row and desk. A win that was a new best still is.
+- Every move that changes the game changes its level, its score or whether its round is open, won or
+  given up. That each such change gets saved is only tested.
 - The bests that a game earns are scores that it won those levels with, and it earns one for every
   level that it won. It earns the whole game's best, which is its total, only by winning all ten.
   A game that can't set bests earns none, and no action on the workbench changes whether it can.
-- Merging two sets of bests keeps the lower of each, so none is lost or gets worse. A win is a new
-  best just when it's lower than the best that it's compared with, or there's none.
-- A save writes neither file until the step that takes the folder's lock has succeeded.
+- Merging two sets of bests keeps the lower of each, so none is lost or gets worse.
+- A win is a new best just when it's lower than the best that it's compared with, or there's none.
+  That each win is compared with your saved best is only tested.
 
-Apart from that last one, the proofs stop at the workbench's state and the bests in memory, short of
-the keys, the screen and the files. Apart from the one about the menus, they cover calls that return,
-and don't rule out a panic.
+One thing is proved about the files: a save asks for the folder's lock before it writes either. That
+this keeps a second window out is only tested, and it can fail if the folder is replaced during play
+(REVIEWS.md).
 
 ## What keeps the secret from the screen's code
 The compiler enforces these, and test/secrecy.sh checks that it refuses the ways to a saved form.
 - An open round's secret is private to round.stet. The workbench, the game and the round that the
   screen is given can't be turned into bytes. Only their snapshots can.
 - package.stet lets only one module take each snapshot or resume from it, and only save_folder.stet
-  use files. It also lets only one module call each move, so no other can peek by playing a copy of
-  the game.
+  use files. It also lets only one module call each move directly.
 
 This remains:
 - The parts that save could read the secret. game.stet, app.stet, save_folder.stet and
   save_format.stet handle a snapshot, and sitting.stet and main.stet start a save. Nothing stops one
   of them from passing the secret on.
-- A module that may make a move, as four of the screen's do, could still play a copy of the game.
+- Any of the screen's modules could learn the secret by playing a copy of the game. Four of them may
+  make moves, and the others could call those four with keys of their own.
 - Any module could read a `--seed` from the command line, and deal the same secrets again.
 - Anyone who can read game.save can decode it.
 
