@@ -54,3 +54,55 @@ I read the program's code, and played the built program through a pseudo-termina
   a message about package.stet that's meant for a programmer. `--new` sets the link aside, and starts
   over without asking. A link to the whole folder works.
 - **A relative `XDG_STATE_HOME` is used as it is,** so the saved game depends on where you start.
+
+## 2027-01-06, a second review, at 00e549b
+I found one new bug, in a win's line about the best. I saw no wrong verdict, score or saved best, and
+no panic. The code hasn't changed since the review above, so its bugs 1 to 3 are still open.
+
+### What I tried
+I read the program's code, and played the built program where the review above didn't.
+- Three whole games of ten levels, with giving up, killing and resuming. A model of my own read each
+  secret and theory from its English. It agreed with 109 pointers, 12 counterexamples and their
+  lengths, 30 wins, each score and win's line, and `--scores`.
+- Bests that are put back, removed or damaged during play. Saves that are swapped, zeroed or
+  lengthened, a limit on file size, and 100 kills during a burst of moves. A folder that's a file, a
+  loop of links, or comes within reach late. Eleven odd or missing values of `XDG_STATE_HOME`.
+- Ctrl-Z in a shell, followed by a resize, `bg`, `fg`, `kill`, `exit` or closing the terminal.
+- The mouse, pasting, half an escape sequence, bad options, redirected input and output, other values
+  of `TERM`, `NO_COLOR`, and terminals of up to 2,000 by 1,000.
+- Paging through 130 rows at four sizes, and 7,200 random keys, scrolls and shrinkings. Each answer
+  showed its marked row, and neither Tab nor picking a word hid one.
+
+### Bugs
+1. **A worse score is called "New best!" if the bests come back during play.**
+   - Input: win level 1 with a score of 0, and stop. Start over with `--new` and `y`, and stop. Keep a
+     copy of bests.save, and cut the file to five bytes. Start with `--new`, which sets it aside, and
+     answer `n`. With the game still open, put the copy back. Win level 1 with a score of 3.
+   - Right: "Your best is 0." README.md says that a level's best is the lowest score that you've won it
+     with, and that each win is compared with your saved best.
+   - Seen: "Score 3, right on par. New best!", and the same after resuming. `--scores` says 0 both
+     before and after the win, so only the line is wrong.
+   - It needs no damage. Make the folder a link to a disk that isn't there yet, and which has the bests
+     but no game.save. Start, and then bring the disk back. "Not saved" goes at the next move, and a
+     win with 3 is again "New best!" against a saved 0.
+   - It goes the other way too. Move bests.save away during a new game, and win with 3. The line says
+     "Your best is 0.", and `--scores` says 3.
+
+### For the owner to decide
+- **One more experiment can make a better score,** though rule 7 in NOTES.md says that fewer always do
+  if the rest of the play is the same. With `--level 7 --seed 5`, test `25`, and press Tab, `221bp`, Home
+  and `1131c2221bp`. That wins with 3. Test `14` as well before the Tab, and the same keys win with 2,
+  since the counterexample becomes a free pointer. The prices look deliberate, so the rule may just
+  promise too much.
+- **With damaged bests, "Your game isn't saved." may be true or false.** Resume a game that has a win,
+  cut bests.save short, test two rows and quit. The dialog and standard error both say it, but both
+  rows are there after `--new` and `n`. Cut the file while "Start over?" is showing and answer `n`,
+  and the two rows are really lost, though game.save is sound.
+- **Putting back an older copy of a damaged game.save doesn't end "Not saved".** NOTES.md says that it
+  lasts until the save is "moved away or put back". A copy from two moves earlier didn't count, and
+  the screen doesn't say why.
+- **A window that can't save may still keep others out.** Start while the folder is out of reach, bring
+  it back with a game in it, and test a row. That window rightly says "Not saved". A second is told
+  "The saved game is open in another window.", though no window is playing it.
+- **A copy of the save gives the secret away with no decoding.** Resume the copy under another
+  `XDG_STATE_HOME`, and give up there. The real game can then be won with 0, which sets a best.
