@@ -1,58 +1,17 @@
 // These tests run the real main in windows on a simulated machine, whose disk outlasts them.
-import extra/tui
 import server/scenarios {
-  CommandResult, HostProcess, becomes_true, main_host, power_loss, remove_file, read_file_bytes,
-  run_command, set_disk_fault, start_command, wait, write_file,
+  CommandResult, main_host, power_loss, remove_file, read_file_bytes, run_command, set_disk_fault,
+  start_command, wait, write_file,
 }
-import ./app { App }
-import ./helpers { keys_for, peek }
+import ./machine {
+  bests_path, enter, game_path, kill_at, on_a_new_machine, open, press, quit, saved_files, scores,
+  seven, shows_as_saved, start_over, tab, win, winning_keys, words_on,
+}
 import ./main
-import ./save_format { SavedGame }
 
-const enter = "\r"
-const tab = "\t"
 const up = "\x1b[A"
 const down = "\x1b[B"
 const ctrl_c = "\x03"
-
-const seven = "--new --level 7 --seed 5"
-const game_path = "/state/secret-rule/game.save"
-const bests_path = "/state/secret-rule/bests.save"
-
-fn on_a_new_machine(scene: fn()) {
-  scenarios.run(main.main, autostart: false, settings: ["XDG_STATE_HOME=/state"], scene)
-}
-
-fn open(arguments: Str = "") -> HostProcess {
-  window = start_command(arguments, has_terminal: true)
-  wait(1s)
-  window
-}
-
-// Returns the words on the screen, with a bar between the columns of the bench.
-fn words_on(window: HostProcess, size: (Size, Size) = (80, 24)) -> Text {
-  var pane = tui.Pane.new(size.0, size.1, 0)
-  _ = pane.push(window.terminal_output().bytes)
-  pane.frame(0).text().replace("││", " | ").replace("│", " ").words().list().join(" ")
-}
-
-fn press(window: HostProcess, keys: Str) -> Text {
-  window.type_text(keys)
-  wait(1s)
-  words_on(window)
-}
-
-// Kills the program as soon as its screen shows this text.
-fn kill_at(window: HostProcess, keys: Str, text: Str) {
-  window.type_text(keys)
-  expect becomes_true(1s, () => words_on(window).contains(text))
-  window.signal(:kill)
-}
-
-fn quit(window: HostProcess) {
-  window.type_text("qy")
-  expect window.wait_for_exit(1s) == 0
-}
 
 test "with no options, the game resumes where it was quit" with scenarios {
   on_a_new_machine(() => {
@@ -91,8 +50,6 @@ test "the quit dialog is true even if the game is killed there" with scenarios {
     expect press(open(), "").contains("the second piece is blue")
   })
 }
-
-fn saved_files() -> Map<Text, List<u8>> { main_host().edit_disk(disk => copy disk.files) }
 
 test "a start that finds no terminal saves no game" with scenarios {
   on_a_new_machine(() => {
@@ -294,32 +251,6 @@ test "with nowhere to save, play goes on" with scenarios {
   })
 }
 
-fn scores() -> List<Text> {
-  result = run_command("--scores")
-  expect result.exit_code == 0 and result.stderr == ""
-  result.stdout.lines().map(line => Text(line))
-}
-
-// Returns the keys that win the saved round, from the desk for experiments.
-fn winning_keys() -> Text {
-  contents = read_file_bytes(game_path) else panic("there's no saved game")
-  saved = save_format.decode<SavedGame>(contents) else panic("it's damaged")
-  "{tab}{keys_for(peek(App.resume(saved.workbench).game))}p"
-}
-
-// Adds this much to the score, and then wins. No row of one piece is ever given.
-fn win(window: HostProcess, experiments: Size) -> Text {
-  _ = press(window, List.filled_by(experiments, at => "{at + 1}{enter}").join(""))
-  press(window, winning_keys())
-}
-
-// The y answers "Start over?", and does nothing if that isn't asked.
-fn start_over(arguments: Str = "") -> HostProcess {
-  window = open("--new {arguments}")
-  _ = press(window, "y")
-  window
-}
-
 test "a win's line compares it with the level's best" with scenarios {
   on_a_new_machine(() => {
     first = start_over()
@@ -408,10 +339,6 @@ test "the bests outlast a damaged game" with scenarios {
     expect scores()[0] == "1 Roll Call: 4 (par 3)"
     expect win(open("--new"), 5).contains("Your best is 4.")
   })
-}
-
-fn shows_as_saved(screen: Str, text: Str) -> Bool {
-  screen.contains(text) and not screen.contains("Not saved")
 }
 
 test "whatever fails, a win that was shown as saved is kept, with its best" with scenarios {
