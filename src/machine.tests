@@ -1,4 +1,5 @@
 // Runs the real main in windows on a simulated machine, whose disk outlasts them.
+import io
 import extra/tui
 import server/scenarios {
   HostProcess, becomes_true, main_host, read_file_bytes, run_command, start_command, wait,
@@ -12,12 +13,25 @@ pub const enter = "\r"
 pub const tab = "\t"
 
 pub const seven = "--new --level 7 --seed 5"
+pub const folder_path = "/state/secret-rule"
 pub const game_path = "/state/secret-rule/game.save"
 pub const bests_path = "/state/secret-rule/bests.save"
 
 pub fn on_a_new_machine(scene: fn()) {
-  scenarios.run(main.main, autostart: false, settings: ["XDG_STATE_HOME=/state"], scene)
+  scenarios.run(main.main, autostart: false, settings: ["XDG_STATE_HOME=/state"], other_programs: run_tool, scene)
 }
+
+// The machine's other programs.
+fn run_tool(name: Str) -> u8 {
+  [from, to] = Env.args() else panic("{name} takes two paths")
+  (match name {
+    "mv" => io.rename("{from}", "{to}")
+    else => panic("there's no {name}")
+  }) catch e { return io.report(1, "{e}") }
+  0
+}
+
+pub fn move(from: Str, to: Str) { expect run_command("{from} {to}", program: "mv").exit_code == 0 }
 
 pub fn open(arguments: Str = "") -> HostProcess {
   window = start_command(arguments, has_terminal: true)
