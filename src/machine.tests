@@ -18,20 +18,31 @@ pub const game_path = "/state/secret-rule/game.save"
 pub const bests_path = "/state/secret-rule/bests.save"
 
 pub fn on_a_new_machine(scene: fn()) {
-  scenarios.run(main.main, autostart: false, settings: ["XDG_STATE_HOME=/state"], other_programs: run_tool, scene)
+  scenarios.run(
+    main.main,
+    autostart: false,
+    settings: ["XDG_STATE_HOME=/state"],
+    other_programs: run_tool,
+    scene,
+  )
 }
 
 // The machine's other programs.
 fn run_tool(name: Str) -> u8 {
   [from, to] = Env.args() else panic("{name} takes two paths")
-  (match name {
+  match name {
     "mv" => io.rename("{from}", "{to}")
     else => panic("there's no {name}")
-  }) catch e { return io.report(1, "{e}") }
+  } catch e {
+    return io.report(1, "{e}")
+  }
+
   0
 }
 
-pub fn move(from: Str, to: Str) { expect run_command("{from} {to}", program: "mv").exit_code == 0 }
+pub fn move(from: Str, to: Str) {
+  expect run_command("{from} {to}", program: "mv").exit_code == 0
+}
 
 pub fn open(arguments: Str = "") -> HostProcess {
   window = start_command(arguments, has_terminal: true)

@@ -2,8 +2,10 @@
 //
 // The game and the bests are separate files, so that damage to one spares the other. A win is saved
 // with its game first, and counts from then on, even if the program stops before the second file.
+import file_details
 import io
 import settings
+import unix { Metadata }
 import ./app { App }
 import ./bests { Bests }
 import ./save_format { SavedGame }
@@ -30,18 +32,23 @@ pub Obstacle is Shown {
 
 // The screen copies its state at each key, and goes back to the copy after a panic. A lock can't be
 // copied, and a save can't be taken back, so these are kept apart.
-pub shared port ThisWindow = WindowState { keep_lock, has_lock, expect_games, expects_game }
+pub shared port ThisWindow = WindowState { keep_lock, has_lock_on, expect_games, expects_game }
+
+// A lock stays with its folder, even once another folder has taken that one's name.
+type FolderLock { lock: io.Lock, folder: Metadata }
 
 pub type WindowState {
-  lock: io.Lock? = none,
+  lock: FolderLock? = none,
   // What the saved game may hold, if only this window has changed it. That can be two things, since
   // a save that fails may still have replaced the file.
   games: List<List<u8>> = [],
 }
 
-fn WindowState.keep_lock(edit self, take lock: io.Lock) { @lock = lock }
+fn WindowState.keep_lock(edit self, take lock: FolderLock) { @lock = lock }
 
-fn WindowState.has_lock(self) -> Bool { @lock is not none }
+fn WindowState.has_lock_on(self, folder: Metadata) -> Bool {
+  @lock is some(held) and held.folder.is_same_file(folder)
+}
 
 fn WindowState.expect_games(edit self, take games: List<List<u8>>) { @games = games }
 
@@ -65,17 +72,19 @@ fn location() -> Path? {
 }
 
 // Makes the folder if it's missing, and keeps other windows out until the program ends.
-// Each save does this again, in case the folder has been removed, or has come within reach.
+// Each save does this again, in case the folder has been removed or replaced, or has come within
+// reach.
 pub fn SaveFolder.hold(self) {
   folder = @path else fail Obstacle.no_home
   if not io.exists(folder) { io.make_folders(folder) }
   lock = io.lock("{folder}/", 0s) catch io.Error { reason: :busy, .. } {
     // This window's own lock keeps it out too.
-    if not ThisWindow.has_lock() { fail Obstacle.other_window }
-    return
+    found = file_details.metadata(folder, follow: true)
+    if found is some(locked) and ThisWindow.has_lock_on(locked) { return }
+    fail Obstacle.other_window
   }
 
-  ThisWindow.keep_lock(lock)
+  ThisWindow.keep_lock(FolderLock { folder: file_details.metadata_of(lock.file), lock })
 }
 
 pub fn SaveFolder.load_game(edit self) -> App? {
