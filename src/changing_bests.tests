@@ -1,0 +1,70 @@
+// These tests damage, move and put back the file of bests during play.
+import server/scenarios { HostProcess, read_file_bytes, remove_file, write_file }
+import ./machine {
+  bests_path, enter, game_path, on_a_new_machine, open, press, quit, scores, seven, shows_as_saved,
+  start_over, win, words_on,
+}
+
+const only_the_game_is_saved = "Your game is saved, but your best scores aren't."
+
+// Returns what the file held.
+fn cut_bests() -> List<u8> {
+  whole = read_file_bytes(bests_path) else panic("there are no bests")
+  write_file(bests_path, whole[..5])
+  whole
+}
+
+// Wins level 1, and leaves the game at level 2.
+fn set_best(score: Size) {
+  window = open()
+  _ = win(window, score)
+  _ = press(window, "n")
+  quit(window)
+}
+
+test "damaged bests don't stop the game from being saved" with scenarios {
+  on_a_new_machine(() => {
+    set_best(0)
+    window = open(each("--new", ""))
+    whole = cut_bests()
+    expect press(window, "n1{enter}2{enter}").contains("Not saved")
+    dialog = press(window, "q")
+    window.type_text("y")
+    expect window.wait_for_exit(1s) == 0 and read_file_bytes(bests_path) == whole[..5]
+    expect press(open("--new"), "n").contains("Level 2/10 Places, Please Score 2 Par")
+
+    expect dialog.contains(only_the_game_is_saved)
+    expect window.terminal_output().contains("Your best scores aren't saved: {bests_path} has been")
+    expect not window.terminal_output().contains("Your game isn't saved")
+  })
+}
+
+test "a game with no win warns of damaged bests, until they're put back or moved away"
+    with scenarios {
+  on_a_new_machine(() => {
+    set_best(0)
+    window = start_over(each("", "--seed 5"))
+    whole = cut_bests()
+    expect press(window, "1{enter}").contains("Not saved")
+    expect press(window, "q").contains(only_the_game_is_saved)
+    expect press(window, "n").contains("Not saved")
+
+    if each(true, false) { write_file(bests_path, whole) } else { remove_file(bests_path) }
+    expect shows_as_saved(press(window, "2{enter}"), "Score 2 Par")
+    expect press(window, "q").contains("Your game is saved.")
+  })
+}
+
+test "a new game waits to replace the only record of a win" with scenarios {
+  on_a_new_machine(() => {
+    set_best(2)
+    (old_game, window) = (read_file_bytes(game_path), open(seven))
+    _ = cut_bests()
+    expect press(window, "y1{enter}q").contains("Your game isn't saved.")
+    expect read_file_bytes(game_path) == old_game
+
+    remove_file(bests_path)
+    expect shows_as_saved(press(window, "n2{enter}"), "Level 7/10 Two Locks Score 2 Par")
+    expect scores()[0] == "1 Roll Call: 2 (par 3)"
+  })
+}
