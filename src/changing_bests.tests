@@ -1,8 +1,8 @@
 // These tests damage, move and put back the file of bests during play.
 import server/scenarios { HostProcess, read_file_bytes, remove_file, write_file }
 import ./machine {
-  bests_path, enter, game_path, on_a_new_machine, open, press, quit, scores, seven, shows_as_saved,
-  start_over, win, words_on,
+  bests_path, enter, game_path, on_a_new_machine, open, press, quit, saved_app, scores, seven,
+  shows_as_saved, start_over, win,
 }
 
 const only_the_game_is_saved = "Your game is saved, but your best scores aren't."
@@ -66,5 +66,58 @@ test "a new game waits to replace the only record of a win" with scenarios {
     remove_file(bests_path)
     expect shows_as_saved(press(window, "n2{enter}"), "Level 7/10 Two Locks Score 2 Par")
     expect scores()[0] == "1 Roll Call: 2 (par 3)"
+  })
+}
+
+type Mishap = cut(u8) | move_away | put_back | nothing
+type Mishaps = List<Mishap> where 1 <= it.size <= 8
+
+fn Mishap.happen(self, whole: [u8]) {
+  match self {
+    :cut(size) => write_file(bests_path, whole[..size % whole.size])
+    :move_away => remove_file(bests_path)
+    :put_back => write_file(bests_path, whole)
+    :nothing => {}
+  }
+}
+
+test "whatever happens to the bests, my game is saved and I'm told the truth" (
+  old_game_has_win: Bool,
+  starts_over: Bool,
+  is_seeded: Bool,
+  mishaps: Mishaps,
+) with scenarios {
+  set_time_limit(120s)
+  on_a_new_machine(() => {
+    set_best(0)
+    whole = read_file_bytes(bests_path) else panic("there are no bests")
+    if not old_game_has_win { quit(start_over("--level 2")) }
+
+    window = open(if is_seeded { seven } else { "--new --level 7" })
+    (answer, level) = if starts_over { ("y", 7) } else { ("n", 2) }
+    var would_lose_win = starts_over and old_game_has_win
+    for score, mishap in mishaps {
+      mishap.happen(whole)
+      before = read_file_bytes(bests_path)
+      is_damaged = before is not none and before != whole
+      if not is_damaged { would_lose_win = false }
+
+      screen = press(window, if score == 0 { answer } else { "{score}{enter}" })
+      saved = saved_app().game.current
+      expect (saved.level.number(), saved.score)
+        == if would_lose_win { (2, 0) } else { (level, score) }
+      expect screen.contains("Not saved") == is_damaged
+      expect press(window, "q").contains(
+        if would_lose_win {
+          "Your game isn't saved."
+        } else if is_damaged {
+          only_the_game_is_saved
+        } else {
+          "Your game is saved."
+        }
+      )
+      _ = press(window, "n")
+      if is_damaged { expect read_file_bytes(bests_path) == before }
+    }
   })
 }

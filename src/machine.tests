@@ -94,12 +94,14 @@ pub fn scores() -> List<Text> {
   result.stdout.lines().map(line => Text(line))
 }
 
-// Returns the keys that win the saved round, from the desk for experiments.
-pub fn winning_keys() -> Text {
+pub fn saved_app() -> App {
   contents = read_file_bytes(game_path) else panic("there's no saved game")
   saved = save_format.decode<SavedGame>(contents) else panic("it's damaged")
-  "{tab}{keys_for(peek(App.resume(saved.workbench).game))}p"
+  App.resume(saved.workbench)
 }
+
+// Returns the keys that win the saved round, from the desk for experiments.
+pub fn winning_keys() -> Text { "{tab}{keys_for(peek(saved_app().game))}p" }
 
 // Adds this much to the score, and then wins. No row of one piece is ever given.
 pub fn win(window: HostProcess, experiments: Size) -> Text {
