@@ -74,6 +74,12 @@ pub fn Bests.merge(edit self, other: Bests) {
   for goal, score in other.scores { @record(goal, score) }
 }
 
+pub fn Bests.merged(self, other: Bests) -> Bests {
+  var bests = copy self
+  bests.merge(other)
+  bests
+}
+
 fn Bests.record(edit self, goal: Goal, score: Int) {
   @scores[goal] = min(score, @best(goal) else score)
 }

@@ -5,6 +5,8 @@ import ./game { Game, counterexample_cost, giving_up_cost }
 import ./paint { key_help, run, small_piece }
 import ./pieces { Piece, longest_row }
 
+const usual_width = 50
+
 pub fn show(edit app: App, dialog: Dialog, saving: Saving) {
   match dialog {
     :help => show_help(edit app)
@@ -12,7 +14,11 @@ pub fn show(edit app: App, dialog: Dialog, saving: Saving) {
       cost = "It adds {giving_up_cost} to your score, and you'll get a new secret on this level."
       if confirm(edit app, "Give up and see the secret?", cost) { app.give_up() }
     }
-    :quit => if confirm(edit app, "Quit?", way_back(app.game, saving)) { ui.quit() }
+    :quit => {
+      // At the usual width, that sentence's "aren't" would be on a line of its own.
+      width = if saving is :only_game_saved { usual_width + 2 } else { usual_width }
+      if confirm(edit app, "Quit?", way_back(app.game, saving), width) { ui.quit() }
+    }
     :start_over => {
       loss = "A new game will replace this one, which isn't finished."
       if confirm(edit app, "Start over?", loss) { app.is_abandoned = true }
@@ -23,6 +29,7 @@ pub fn show(edit app: App, dialog: Dialog, saving: Saving) {
 fn way_back(game: Game, saving: Saving) -> Text {
   match saving {
     :saved => "Your game is saved."
+    :only_game_saved => "Your game is saved, but your best scores aren't."
     :not_saved => "Your game isn't saved."
     :practice => {
       level = game.current.level
@@ -32,9 +39,9 @@ fn way_back(game: Game, saving: Saving) -> Text {
   }
 }
 
-fn confirm(edit app: App, question: Str, detail: Str) -> Bool {
+fn confirm(edit app: App, question: Str, detail: Str, width: Size = usual_width) -> Bool {
   var is_confirmed = false
-  ui.dialog(question, question, gap: 1, () => {
+  ui.dialog(question, question, width: :fixed(width), gap: 1, () => {
     ui.text(detail)
     key_help([("y", "yes"), ("n", "no")])
     is_confirmed = ui.is_pressed(:char('y'))

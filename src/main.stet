@@ -44,7 +44,9 @@ fn run_on_screen(edit sitting: Sitting) -> ui.Ending {
 
 fn finish(edit sitting: Sitting) {
   sitting.close()
-  if sitting.failure is some(reason) { io.print_error("Your game isn't saved: {reason}") }
+  failure = sitting.failure else return
+  what = if failure.is_game_saved { "best scores aren't" } else { "game isn't" }
+  io.print_error("Your {what} saved: {failure.reason}")
 }
 
 fn begin(options: Options) -> Sitting {

@@ -30,6 +30,13 @@ pub Obstacle is Shown {
   fn text(self) -> Text { @reason }
 }
 
+// The game has been saved, but the bests are damaged or can't be written.
+pub data BestsNotSaved { reason: Text }
+
+pub BestsNotSaved is Shown {
+  fn text(self) -> Text { @reason }
+}
+
 // The screen copies its state at each key, and goes back to the copy after a panic. A lock can't be
 // copied, and a save can't be taken back, so these are kept apart.
 pub shared port ThisWindow = WindowState { keep_lock, has_lock_on, expect_games, expects_game }
@@ -59,7 +66,7 @@ default ThisWindow = WindowState {}
 pub type SaveFolder {
   // This is none if the environment names no usable place for it.
   path: Path?,
-  // The wins of the game that was loaded, until they're known to be in the file of bests.
+  // The wins of the game that was loaded, until it's replaced. The file of bests may lack them.
   loaded_wins: Bests = Bests.new(),
 }
 
@@ -97,11 +104,7 @@ pub fn SaveFolder.load_game(edit self) -> App? {
 }
 
 // Call this after `load_game`, so that it counts that game's wins.
-pub fn SaveFolder.load_bests(self) -> Bests {
-  var bests = @read_bests()
-  bests.merge(@loaded_wins)
-  bests
-}
+pub fn SaveFolder.load_bests(self) -> Bests { @read_bests().merged(@loaded_wins) }
 
 // It leaves a game that this window hasn't loaded or saved, which is damaged or another window's.
 pub fn SaveFolder.save_game(edit self, app: App) {
@@ -112,20 +115,20 @@ pub fn SaveFolder.save_game(edit self, app: App) {
   if found is some(game) and not ThisWindow.expects_game(game) { fail Obstacle.other_game }
 
   // A new game mustn't replace the only record of a win.
-  @record(@loaded_wins)
-  @loaded_wins = Bests.new()
+  wins = app.wins()
+  if wins.merged(@loaded_wins) != wins { @record(@loaded_wins) }
 
   contents = save_format.encode(SavedGame { workbench: app.snapshot() })
   ThisWindow.expect_games(if found is some(game) { [game, contents] } else { [contents] })
   io.save(@path_of(:game), contents)
-  @record(app.wins())
+  @loaded_wins = Bests.new()
+  @record(wins) catch e { fail BestsNotSaved { reason: "{e}" } }
 }
 
+// Even with no wins, this fails if the bests are damaged, so that the player is warned.
 fn SaveFolder.record(self, wins: Bests) {
-  if wins == Bests.new() { return }
   before = @read_bests()
-  var bests = copy before
-  bests.merge(wins)
+  bests = before.merged(wins)
   if bests != before { io.save(@path_of(:bests), save_format.encode(bests)) }
 }
 
@@ -137,12 +140,12 @@ fn SaveFolder.read_bests(self) -> Bests {
 // Moves a save to a name that nothing has yet, and returns its path there.
 pub fn SaveFolder.set_aside(edit self, file: SaveFile) -> Text {
   @hold()
-  if file is :bests { @loaded_wins = Bests.new() }  // The bests start afresh.
   var number = 0
   loop {
     number += 1
     kept: Path = @path_of(file, ".damaged-{number}")
     io.rename_new(@path_of(file), kept) catch io.Error { reason: :exists, .. } { continue }
+    if file is :bests { @loaded_wins = Bests.new() }  // The bests start afresh.
     return kept.display()
   }
 }

@@ -1,5 +1,7 @@
 import file_details
 import system { FakeDisk, FakeEnv }
+import ./helpers { peek }
+import ./menus { choices_of }
 
 with Env = FakeEnv { vars: Map.of_pairs([("XDG_STATE_HOME", "/state")]) },
   Fs, Disk, FileInfo, FileControl = FakeDisk.new()
@@ -104,4 +106,34 @@ test "whichever step of a save fails, a whole game is left, and the next save wo
   Fs.failing_changes = []
   folder.save_game(game_of(3))
   expect holds_game(3)
+}
+
+fn won_game() -> App {
+  var app = App.new(:roll_call, 1, sets_bests: true)
+  :single(clause) = peek(app.game) else panic("the first level's secret has one phrase")
+  for choice in choices_of(clause) { app.editor.pick(choice) }
+  app.propose()
+  app
+}
+
+test "a win whose best can't be written is saved with its game" {
+  io.make_folders("/state/secret-rule")
+  io.save("/state/secret-rule/bests.save", save_format.encode(Bests.new()))
+  file_details.chmod("/state/secret-rule/bests.save", 0o444)
+  var folder = SaveFolder.new()
+  expect folder.save_game(won_game()) fails BestsNotSaved { .. }
+  expect folder.load_game()?.wins() == won_game().wins()
+}
+
+test "a game that a failed save has left in place still guards its win" {
+  var folder = SaveFolder.new()
+  folder.save_game(won_game())
+  _ = folder.load_game()
+  Fs.free_bytes = 0
+  expect folder.save_game(game_of(1)) fails io.Error { .. }
+
+  Fs.free_bytes = 1_000_000
+  io.save("/state/secret-rule/bests.save", "scribble")
+  expect folder.save_game(game_of(1)) fails Damaged { file: :bests, .. }
+  expect not holds_game(1)
 }

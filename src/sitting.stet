@@ -3,10 +3,12 @@ import io
 import ./app { App, Saving }
 import ./bests { Bests }
 import ./game { Progress }
-import ./save_folder { Damaged, Obstacle, SaveFolder }
+import ./save_folder { BestsNotSaved, Damaged, Obstacle, SaveFolder }
 import ./view
 
 pub data InUse {}
+
+pub data SaveFailure { is_game_saved: Bool, reason: Text }
 
 // A save is due whenever this changes.
 data Milestone { progress: Progress, is_quitting: Bool }
@@ -21,7 +23,7 @@ pub type Sitting {
   bests: Bests = Bests.new(),
   // Where the game stood when saving was last tried, and why that failed, if it did.
   last_tried: Milestone? = none,
-  pub readonly failure: Text? = none,
+  pub readonly failure: SaveFailure? = none,
 }
 
 pub fn Sitting.practice(take app: App) -> Sitting { Sitting { app, folder: none } }
@@ -82,7 +84,9 @@ fn Sitting.milestone(self) -> Milestone {
 }
 
 fn Sitting.saving(self) -> Saving {
-  if @folder is none { :practice } else if @failure is none { :saved } else { :not_saved }
+  if @folder is none { return :practice }
+  failure = @failure else return :saved
+  if failure.is_game_saved { :only_game_saved } else { :not_saved }
 }
 
 fn Sitting.save(edit self) {
@@ -92,5 +96,7 @@ fn Sitting.save(edit self) {
   @failure = none
 
   // Otherwise a signal would cancel the save, and the move would be shown without it.
-  as_cleanup(() => folder.save_game(@app)) catch e { @failure = "{e}" }
+  as_cleanup(() => folder.save_game(@app)) catch e {
+    @failure = SaveFailure { is_game_saved: e is BestsNotSaved(_), reason: "{e}" }
+  }
 }

@@ -94,7 +94,7 @@ fn show_desk(edit app: App, saving: Saving, columns: Size) {
 }
 
 fn footer(keys: [(Str, Str)], saving: Saving, columns: Size) {
-  if saving is not :not_saved { return key_help(keys) }
+  if saving is :practice | :saved { return key_help(keys) }
 
   // The warning starts a new line where wrapping would split it.
   (runs, warning) = (key_runs(keys), "Not saved")
