@@ -99,7 +99,7 @@ test "a save that can't be read is damaged, but a folder that can't be reached h
 test "whichever step of a save fails, a whole game is left, and the next save works" {
   var folder = SaveFolder.new()
   folder.save_game(game_of(1))
-  Fs.failing_changes = [Fs.changes_tried + each(0..8)]
+  Fs.failing_changes = [each(0..8)]
   folder.save_game(game_of(2)) catch _ {}
   expect holds_game(1) or holds_game(2)
 
