@@ -1,8 +1,8 @@
 // These tests damage, move and put back the file of bests during play.
 import server/scenarios { HostProcess, read_file_bytes, remove_file, write_file }
 import ./machine {
-  bests_path, enter, game_path, on_a_new_machine, open, press, quit, saved_app, scores, seven,
-  shows_as_saved, start_over, win,
+  bests_path, enter, folder_path, game_path, link, move, on_a_new_machine, open, press, quit,
+  saved_app, scores, seven, shows_as_saved, start_over, win, winning_keys, words_on,
 }
 
 const only_the_game_is_saved = "Your game is saved, but your best scores aren't."
@@ -119,5 +119,57 @@ test "whatever happens to the bests, my game is saved and I'm told the truth" (
       _ = press(window, "n")
       if is_damaged { expect read_file_bytes(bests_path) == before }
     }
+  })
+}
+
+test "a win is compared with bests that were put back during play" with scenarios {
+  on_a_new_machine(() => {
+    set_best(0)
+    quit(start_over())
+    whole = cut_bests()
+    window = open("--new")
+    _ = press(window, "n")
+    write_file(bests_path, whole)
+
+    line = "Score 3, right on par. Your best is 0. Press n"
+    expect win(window, 3).contains(line)
+    window.signal(:kill)
+    expect words_on(open()).contains(line) and scores()[0] == "1 Roll Call: 0 (par 3)"
+  })
+}
+
+test "a win is compared with the bests on a disk that has come back" with scenarios {
+  on_a_new_machine(() => {
+    set_best(0)
+    remove_file(game_path)
+    move(folder_path, "/unplugged")
+    link("/disk", folder_path)
+    window = open()
+    expect words_on(window).contains("Not saved")
+
+    move("/unplugged", "/disk")
+    _ = press(window, "1{enter}2{enter}3{enter}")
+    screen = press(window, winning_keys("/disk/game.save"))
+    expect shows_as_saved(screen, "Score 3, right on par. Your best is 0. Press n")
+  })
+}
+
+test "a win is a new best once the bests have been moved away" with scenarios {
+  on_a_new_machine(() => {
+    set_best(0)
+    window = start_over()
+    move(each(bests_path, folder_path), "/elsewhere")
+    expect shows_as_saved(win(window, 3), "Score 3, right on par. New best! Press n")
+    expect scores()[0] == "1 Roll Call: 3 (par 3)"
+  })
+}
+
+test "if the bests are damaged, a win is compared with the last that could be read" with scenarios {
+  on_a_new_machine(() => {
+    set_best(0)
+    window = start_over()
+    _ = cut_bests()
+    screen = win(window, 3)
+    expect screen.contains("right on par. Your best is 0. Press n") and screen.contains("Not saved")
   })
 }

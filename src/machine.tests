@@ -1,4 +1,5 @@
 // Runs the real main in windows on a simulated machine, whose disk outlasts them.
+import file_details
 import io
 import extra/tui
 import server/scenarios {
@@ -32,6 +33,7 @@ fn run_tool(name: Str) -> u8 {
   [from, to] = Env.args() else panic("{name} takes two paths")
   match name {
     "mv" => io.rename("{from}", "{to}")
+    "ln" => file_details.make_symlink("{from}", "{to}")
     else => panic("there's no {name}")
   } catch e {
     return io.report(1, "{e}")
@@ -42,6 +44,10 @@ fn run_tool(name: Str) -> u8 {
 
 pub fn move(from: Str, to: Str) {
   expect run_command("{from} {to}", program: "mv").exit_code == 0
+}
+
+pub fn link(target: Str, at: Str) {
+  expect run_command("{target} {at}", program: "ln").exit_code == 0
 }
 
 pub fn open(arguments: Str = "") -> HostProcess {
@@ -94,14 +100,16 @@ pub fn scores() -> List<Text> {
   result.stdout.lines().map(line => Text(line))
 }
 
-pub fn saved_app() -> App {
-  contents = read_file_bytes(game_path) else panic("there's no saved game")
+pub fn saved_app(path: Str = game_path) -> App {
+  contents = read_file_bytes(path) else panic("there's no saved game")
   saved = save_format.decode<SavedGame>(contents) else panic("it's damaged")
   App.resume(saved.workbench)
 }
 
 // Returns the keys that win the saved round, from the desk for experiments.
-pub fn winning_keys() -> Text { "{tab}{keys_for(peek(saved_app().game))}p" }
+pub fn winning_keys(path: Str = game_path) -> Text {
+  "{tab}{keys_for(peek(saved_app(path).game))}p"
+}
 
 // Adds this much to the score, and then wins. No row of one piece is ever given.
 pub fn win(window: HostProcess, experiments: Size) -> Text {
