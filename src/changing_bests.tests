@@ -1,8 +1,9 @@
 // These tests damage, move and put back the file of bests during play.
-import server/scenarios { HostProcess, read_file_bytes, remove_file, write_file }
+import server/scenarios { HostProcess, read_file_bytes, remove_file, run_command, write_file }
 import ./machine {
-  bests_path, enter, folder_path, game_path, link, move, on_a_new_machine, open, press, quit,
-  saved_app, scores, seven, shows_as_saved, start_over, win, winning_keys, words_on,
+  bests_path, enter, folder_path, game_path, is_folder, link, move, on_a_new_machine, open, press,
+  quit, saved_app, saved_files, scores, seven, shows_as_saved, start_over, win, winning_keys,
+  words_on,
 }
 
 const only_the_game_is_saved = "Your game is saved, but your best scores aren't."
@@ -171,5 +172,63 @@ test "if the bests are damaged, a win is compared with the last that could be re
     _ = cut_bests()
     screen = win(window, 3)
     expect screen.contains("right on par. Your best is 0. Press n") and screen.contains("Not saved")
+  })
+}
+
+// A file is put in place from an earlier game, which won level 1 with 0 or with 2.
+type Upset = put_bests(is_low: Bool) | put_game(is_low: Bool) | damage | remove_bests | unplug
+
+// After each, the player may test a row. The disk is plugged back in before the next.
+type Upsets = List<(Upset, Bool)> where it.size <= 6
+
+// Returns the game and the bests that are left by a win with this score.
+fn files_after_win(score: Size) -> (List<u8>, List<u8>) {
+  set_best(score)
+  files = saved_files()
+  for path in [game_path, bests_path] { remove_file(path) }
+  (files[game_path], files[bests_path])
+}
+
+// Returns what --scores says of level 1, or none if the bests are damaged or out of reach.
+fn listed_best() -> Text? {
+  result = run_command("--scores")
+  if result.exit_code == 0 and is_folder("/disk") {
+    Text(try result.stdout.words().get(3))
+  } else {
+    none
+  }
+}
+
+test "a win's line agrees with what --scores could last say" (upsets: Upsets) with scenarios {
+  set_time_limit(120s)
+  on_a_new_machine(() => {
+    (low, high) = (files_after_win(0), files_after_win(2))
+    move(folder_path, "/disk")
+    link("/disk", folder_path)
+    write_file("/disk/bests.save", high.1)
+    window = open()
+    keys = winning_keys("/disk/game.save")
+
+    var best = "2", score = 0
+    for (upset, tests_row) in upsets {
+      if not is_folder("/disk") { move("/unplugged", "/disk") }
+      match upset {
+        :put_bests(is_low) => write_file("/disk/bests.save", if is_low { low.1 } else { high.1 })
+        :put_game(is_low) => write_file("/disk/game.save", if is_low { low.0 } else { high.0 })
+        :damage => write_file("/disk/bests.save", "damaged")
+        :remove_bests => remove_file("/disk/bests.save")
+        :unplug => move("/disk", "/unplugged")
+      }
+
+      if tests_row {
+        best = listed_best() else best
+        score += 1
+        _ = press(window, "{score}{enter}")
+      }
+    }
+
+    best = listed_best() else best
+    stands = best.to_int() is some(lowest) and lowest <= score
+    expect press(window, keys).contains(if stands { "Your best is {best}." } else { "New best!" })
   })
 }

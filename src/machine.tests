@@ -94,6 +94,8 @@ pub fn quit(window: HostProcess) {
 
 pub fn saved_files() -> Map<Text, List<u8>> { main_host().edit_disk(disk => copy disk.files) }
 
+pub fn is_folder(path: Str) -> Bool { main_host().edit_disk(disk => disk.is_folder(path)) }
+
 pub fn scores() -> List<Text> {
   result = run_command("--scores")
   expect result.exit_code == 0 and result.stderr == ""

@@ -1,9 +1,7 @@
 // These tests replace the save folder while windows are open.
-import server/scenarios {
-  CommandResult, HostProcess, main_host, read_file_bytes, run_command, write_file,
-}
+import server/scenarios { CommandResult, HostProcess, read_file_bytes, run_command, write_file }
 import ./machine {
-  enter, folder_path, game_path, move, on_a_new_machine, open, press, quit, saved_files, seven,
+  enter, folder_path, game_path, is_folder, move, on_a_new_machine, open, press, quit, saved_files, seven,
   shows_as_saved, words_on,
 }
 
@@ -100,14 +98,8 @@ fn Desktop.test_row(edit self, number: Size, keys: Str) {
 }
 
 fn Desktop.switch_to(edit self, folder: Int) {
-  if main_host().edit_disk(disk => disk.is_folder(folder_path)) {
-    move(folder_path, "/state/{@folder}")
-  }
-
-  if main_host().edit_disk(disk => disk.is_folder("/state/{folder}")) {
-    move("/state/{folder}", folder_path)
-  }
-
+  if is_folder(folder_path) { move(folder_path, "/state/{@folder}") }
+  if is_folder("/state/{folder}") { move("/state/{folder}", folder_path) }
   @folder = folder
   @folder_count = max(@folder_count, folder + 1)
 }
