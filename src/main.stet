@@ -72,9 +72,7 @@ fn play(options: Options) -> u8 {
 
 // This takes no lock, since each file is replaced whole.
 fn print_scores() -> u8 {
-  var folder = SaveFolder.new()
-  _ = folder.load_game() catch _ { none }  // A damaged game doesn't hide the bests.
-  for line in folder.load_bests().report() { Console.print(line) }
+  for line in SaveFolder.new().load_bests().report() { Console.print(line) }
   0
 }
 

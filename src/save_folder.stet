@@ -78,12 +78,18 @@ fn location() -> Path? {
   settings.path("XDG_STATE_HOME/secret-rule") else settings.path("HOME/.local/state/secret-rule")
 }
 
+// Makes the folder if it's missing, and returns its path.
+fn SaveFolder.reach(self) -> Path {
+  folder = @path else fail Obstacle.no_home
+  if io.stat(folder)?.kind != :folder { io.make_folders(folder) }
+  folder
+}
+
 // Makes the folder if it's missing, and keeps other windows out until the program ends.
 // Each save does this again, in case the folder has been removed or replaced, or has come within
 // reach.
 pub fn SaveFolder.hold(self) {
-  folder = @path else fail Obstacle.no_home
-  if not io.exists(folder) { io.make_folders(folder) }
+  folder = @reach()
   lock = io.lock("{folder}/", 0s) catch io.Error { reason: :busy, .. } {
     // This window's own lock keeps it out too.
     found = file_details.metadata(folder, follow: true)
@@ -103,8 +109,25 @@ pub fn SaveFolder.load_game(edit self) -> App? {
   app
 }
 
-// Call this after `load_game`, so that it counts that game's wins.
-pub fn SaveFolder.load_bests(self) -> Bests { @read_bests().merged(@loaded_wins) }
+// These count the saved game's wins. A damaged game has none, and doesn't hide the rest.
+pub fn SaveFolder.load_bests(self) -> Bests {
+  wins = (@wins_of_unknown_game() catch _ { none }) else Bests.new()
+  @read_bests().merged(@loaded_wins).merged(wins)
+}
+
+// Returns none if the bests are damaged or out of reach. A folder that was only removed can be
+// reached, and has no bests.
+pub fn SaveFolder.reload_bests(self) -> Bests? {
+  _ = @reach() catch _ { return none }
+  @load_bests() catch _ { none }
+}
+
+// Returns none unless the saved game is one that this window hasn't loaded or saved.
+fn SaveFolder.wins_of_unknown_game(self) -> Bests? {
+  contents = try @read(:game)
+  if ThisWindow.expects_game(contents) { return none }
+  App.resume((try save_format.decode<SavedGame>(contents)).workbench).wins()
+}
 
 // It leaves a game that this window hasn't loaded or saved, which is damaged or another window's.
 pub fn SaveFolder.save_game(edit self, app: App) {

@@ -19,7 +19,7 @@ pub type Sitting {
   offered: App? = none,
   // This is none in practice.
   folder: SaveFolder?,
-  // The bests when this sitting began. A game wins each level once, so they're the ones to beat.
+  // The bests to beat, as they were when they could last be read.
   bests: Bests = Bests.new(),
   // Where the game stood when saving was last tried, and why that failed, if it did.
   last_tried: Milestone? = none,
@@ -92,11 +92,14 @@ fn Sitting.saving(self) -> Saving {
 fn Sitting.save(edit self) {
   @last_tried = @milestone()
   edit folder = @folder else return
-  @app.compare_win(@bests)
   @failure = none
 
   // Otherwise a signal would cancel the save, and the move would be shown without it.
-  as_cleanup(() => folder.save_game(@app)) catch e {
+  as_cleanup(() => {
+    if folder.reload_bests() is some(bests) { @bests = bests }
+    @app.compare_win(@bests)
+    folder.save_game(@app)
+  }) catch e {
     @failure = SaveFailure { is_game_saved: e is BestsNotSaved(_), reason: "{e}" }
   }
 }
