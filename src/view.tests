@@ -1299,6 +1299,37 @@ test "the line doesn't pull a bench that has been scrolled back to its marked ro
   }
 }
 
+// Returns the numbers of the rows that are in sight in one column.
+fn rows_in(screen: Str, passes: Bool) -> List<Int> {
+  column(screen, passes).join(" ").replace("→", " ").words().filter_map(word => word.to_int())
+}
+
+test "picking a word doesn't pull back a narrow bench, or hide its marked row" {
+  var player = Player.with_seed(:two_locks, 5, (60, 28))
+  for key in 1..=9 { _ = player.press("{key}{enter}") }
+  expect player.press(tab).contains("→11 ")
+  if each(true, false) {
+    expect rows_in(player.press(page_up.repeat(2)), false) == [2, 3, 4, 5, 6, 7]
+    expect rows_in(player.press("2"), false)[0] == 2
+  } else {
+    expect player.press("2").contains("→11 ")
+  }
+}
+
+test "switching desks doesn't pull back a narrow bench" {
+  var player = Player.with_seed(:two_locks, 5, (each(60, 66, 70), 28))
+  for n in 0..27 { _ = player.press("{n / 9 + 1}{n % 9 + 1}{enter}") }
+  expect rows_in(player.press("9{enter}{page_up.repeat(5)}"), false)[0] == 2
+  expect rows_in(player.press(tab), false)[0] == 2
+}
+
+test "a bench that's scrolled to its end is still there after it has grown and shrunk" {
+  var player = Player.new(size: each((80, 24), (60, 28)))
+  _ = player.fill_bench(60)
+  before = player.press("{tab}211rp{page_down.repeat(30)}")
+  expect player.press("{tab}{tab}") == before
+}
+
 test "the bench above a long list is scrolled as it was, once the terminal is large enough again" {
   var player = Player.new()
   _ = player.fill_bench(60)
