@@ -1330,6 +1330,69 @@ test "a bench that's scrolled to its end is still there after it has grown and s
   expect player.press("{tab}{tab}") == before
 }
 
+// Each stretch begins with some of the keys that may move the bench, and goes on with those that
+// mustn't.
+type Stretch { scrolls: List<u8>, edits: Presses }
+type Stretches = List<Stretch> where it.size <= 5
+
+const editing_keys: List<Text> = [
+  tab,
+  "1",
+  "2",
+  "3",
+  "4",
+  "6",
+  "a",
+  "t",
+  left,
+  right,
+  down,
+  home,
+  end,
+]
+
+test "only the marked row can keep a bench from where it was scrolled to" (
+  wider: u8,
+  taller: u8,
+  count: u8,
+  stretches: Stretches,
+) {
+  set_time_limit(120s)
+  (columns, lines) = each((80, 20), (60, 28))
+  var player = Player.new(size: (columns + wider % 24, lines + taller % 8))
+  var screen = player.fill_bench(10 + count % 120)
+  for stretch in stretches {
+    for number in stretch.scrolls.first_items(5) {
+      answer = if player.app.desk is :theory { "{home}31a1p" } else { "1{enter}" }
+      screen = player.press([page_up, page_down, answer][number % 3])
+      if number % 3 == 2 { expect column_with_mark(screen) is not none }
+    }
+
+    screen = player.press([page_up, page_down][stretch.scrolls.size % 2])
+    tops = [true, false].map(passes => (passes, rows_in(screen, passes)[0]))
+    for key in stretch.edits {
+      marked = column_with_mark(screen)
+      screen = player.press(editing_keys[key % editing_keys.size])
+      for (passes, top) in tops {
+        if marked == passes and player.app.marked() is not none {
+          expect column_with_mark(screen) == passes
+        } else {
+          // A column that has room to spare after its last row shows earlier ones too.
+          (rows, bench) = (rows_in(screen, passes), player.app.game.round.bench)
+          last =
+            bench.find_last_where(evidence => evidence.passes == passes) else panic("one is given")
+          expect rows[0] == top or (rows.has(top) and rows.has(last + 1))
+        }
+      }
+    }
+  }
+}
+
+// Returns whether the marked row is in the passing column, or none if it isn't in sight.
+fn column_with_mark(screen: Str) -> Bool? {
+  [true, false].first_where(passes => column(screen, passes).any(line => line.contains("→")))
+}
+
 test "the bench above a long list is scrolled as it was, once the terminal is large enough again" {
   var player = Player.new()
   _ = player.fill_bench(60)
