@@ -7,22 +7,18 @@ import ./game { counterexample_cost }
 import ./paint { accent, muted, run, small_piece }
 import ./pieces { longest_row }
 import ./round { Source }
+import ./scrolling { Column }
 
 // Two lines of rows, and a border.
 const least_height = 4
 
 // `below` draws what comes under the bench, and is told how many lines the bench can spare for it.
-pub fn show(app: App, below: fn(Int)) {
-  show_columns(app, true, below)
+pub fn show(app: App, terminal_lines: Size, below: fn(Int)) {
+  show_columns(app, true, terminal_lines, below)
 
   // Each list would take these keys for itself, and leave none for the other.
   ui.intercept_keys(event => {
-    direction = match event {
-      :key(:page_up, :plain) if app.dialog is none => -1
-      :key(:page_down, :plain) if app.dialog is none => 1
-      else => return false
-    }
-
+    direction = paging(event, app) else return false
     for passes in [true, false] {
       (first, end) = ui.visible_items(title(passes))
       ui.scroll_by(title(passes), direction * (end - first))
@@ -32,17 +28,27 @@ pub fn show(app: App, below: fn(Int)) {
   })
 }
 
-// A list forgets where it was scrolled to as soon as it isn't drawn, so this draws both in no room.
-pub fn keep_out_of_sight(app: App) {
-  ui.row(width: :fixed(0), height: :fixed(0), () => show_columns(app, false, _ => {}))
+// Returns the direction in which this key scrolls the bench, if it does.
+fn paging(event: tui.Event, app: App) -> Int? {
+  match event {
+    :key(:page_up, :plain) if app.dialog is none => -1
+    :key(:page_down, :plain) if app.dialog is none => 1
+    else => none
+  }
 }
 
-fn show_columns(app: App, is_in_sight: Bool, below: fn(Int)) {
+// A list forgets where it was scrolled to as soon as it isn't drawn, so this draws both in no room.
+pub fn keep_out_of_sight(app: App) {
+  ui.row(width: :fixed(0), height: :fixed(0), () => show_columns(app, false, 0, _ => {}))
+}
+
+fn show_columns(app: App, is_in_sight: Bool, terminal_lines: Size, below: fn(Int)) {
   ui.with_size((columns, lines) => {
-    room = measure(columns, lines, is_in_sight).height
+    (_, room) = measure(columns, lines, is_in_sight)
+    (_, terminal_height) = measure(columns, terminal_lines, is_in_sight)
     ui.row(
       height: :fill,
-      () => for passes in [true, false] { show_column(app, passes, is_in_sight, room) },
+      () => for passes in [true, false] { show_column(app, passes, is_in_sight, terminal_height) },
     )
     below(room - least_height)
   })
@@ -53,57 +59,50 @@ table title(passes: Bool) -> Str {
   false => "✗ Fails"
 }
 
-// `room` is the height of the bench and what's below it together.
-fn show_column(app: App, passes: Bool, is_in_sight: Bool, room: Size) {
+fn show_column(app: App, passes: Bool, is_in_sight: Bool, terminal_height: Size) {
   name = title(passes)
   bench = app.game.round.bench
   positions = List.filled_by(bench.size, at => at).filter(at => bench[at].passes == passes)
   ui.panel(name, width: :fill, height: :fill, () => ui.with_size((columns, lines) => {
-    Measures { width, height, last_height } = measure(columns, lines, is_in_sight)
+    (width, height) = measure(columns, lines, is_in_sight)
 
     // A column that overflows first puts its rows side by side, and then scrolls. The space after
     // a line's last entry is left for the scroll bar.
     entry_width = tui.row_width(entry(app, 0))
     per_line = if positions.size <= height { 1 } else { max(1, width / (entry_width + 1)) }
     room_for_source = if per_line > 1 { 0 } else { width - (entry_width + 1) }
-    ui.scroll_list(name, positions.size.ceil_div(per_line), takes_focus: false, number => {
+    line_count = positions.size.ceil_div(per_line)
+    ui.scroll_list(name, line_count, takes_focus: false, number => {
       ui.styled_text(
         line(app, positions[number * per_line..].first_items(per_line), room_for_source),
         wraps: false,
       )
     })
 
-    has_changed = ui.has_changed("answer {name}", "{app.answer_count} {width} {room}")
-    if app.marked() is some(marked) and positions.find(marked) is some(place) {
-      // What's below the bench may have just grown over the marked row.
-      is_covered = height <= place / per_line - ui.visible_items(name).0 < last_height
-      if has_changed or is_covered { ui.scroll_to(name, place / per_line) }
-    }
+    place = if app.marked() is some(marked) { positions.find(marked) } else { none }
+    has_changed = ui.has_changed("answer {name}", "{app.answer_count} {width} {terminal_height}")
+    column = Column { name, line_count, height, marked_line: place.map(at => at / per_line) }
+    scrolling.keep_place(column, has_changed, event => paging(event, app) is not none)
   }))
 }
 
-// An element's size, and its height in the pass before.
-data Measures { width: Size, height: Size, last_height: Size }
-
 // An element that's out of sight keeps the last size that it had.
-fn measure(columns: Size, lines: Size, is_in_sight: Bool) -> Measures {
-  var measures = Measures { width: 0, height: 0, last_height: 0 }
+fn measure(columns: Size, lines: Size, is_in_sight: Bool) -> (Size, Size) {
+  var size = (Size(0), Size(0))
   ui.with_state(
     "size",
     "",
-    (Size(0), Size(0)),
+    size,
     try_decode<(Size, Size)>,
     encode_to<(Size, Size)>,
     (edit kept) => {
-      last_height = kept.1
-
       // For one pass after it comes back into sight, it's still said to have no lines.
       if is_in_sight and lines > 0 { kept = (columns, lines) }
-      measures = Measures { width: kept.0, height: kept.1, last_height }
+      size = kept
     },
   )
 
-  measures
+  size
 }
 
 fn line(app: App, positions: [Int], room_for_source: Int) -> List<Run> {

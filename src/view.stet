@@ -44,7 +44,7 @@ fn show_game(edit app: App, saving: Saving, columns: Size, lines: Size) {
     outcome_view.show_scorecard(app.game, columns)
     ui.column(padding: (1, 0), () => ui.styled_text(notice(app)))
   } else {
-    bench_view.show(app, spare_lines => show_remarks(app, columns - 2, spare_lines))
+    bench_view.show(app, lines, spare_lines => show_remarks(app, columns - 2, spare_lines))
   }
 
   if app.game.round.revealed_secret() is some(secret) {

@@ -856,6 +856,15 @@ test "the bench is scrolled as it was, once the terminal is large enough again" 
   expect player.resize((80, 24)) == before
 }
 
+test "the bench is scrolled alike, whether or not the terminal was too small on the way" {
+  var player = Player.new(), twin = Player.new()
+  expect player.fill_bench(50) == twin.fill_bench(50)
+  for size in [(60, 33), (60, 28), (60, 42), (80, 28), (80, 20)] {
+    if each(true, false) { _ = player.resize((1, 1)) }
+    expect player.resize(size) == twin.resize(size)
+  }
+}
+
 test "a game goes on as if its terminal had never been too small" (steps: Steps) {
   set_time_limit(120s)
   var player = Player.new(), twin = Player.new(), size = (80, 24), twin_size = (80, 24)
@@ -1328,6 +1337,14 @@ test "a bench that's scrolled to its end is still there after it has grown and s
   _ = player.fill_bench(60)
   before = player.press("{tab}211rp{page_down.repeat(30)}")
   expect player.press("{tab}{tab}") == before
+}
+
+test "a column that the wheel has scrolled stays there too" {
+  var player = Player.new(size: (60, 28))
+  at_end = rows_in(player.fill_bench(60), false)[0]
+  top = rows_in(player.press("\x1b[<64;45;5M".repeat(3)), false)[0]
+  expect top < at_end
+  for keys in [tab, "2", tab] { expect rows_in(player.press(keys), false)[0] == top }
 }
 
 // Each stretch begins with some of the keys that may move the bench, and goes on with those that
