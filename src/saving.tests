@@ -4,8 +4,8 @@ import server/scenarios {
   start_command, wait, write_file,
 }
 import ./machine {
-  bests_path, enter, game_path, kill_at, on_a_new_machine, open, press, quit, saved_files, scores,
-  seven, shows_as_saved, start_over, tab, win, winning_keys, words_on,
+  bests_path, enter, game_path, is_folder, kill_at, on_a_new_machine, open, press, quit,
+  saved_files, scores, seven, shows_as_saved, start_over, tab, win, winning_keys, words_on,
 }
 import ./main
 
@@ -418,4 +418,31 @@ test "SIGTERM lets a save that's under way finish" with scenarios {
     set_disk_fault(:ok)
     expect words_on(open()).contains("Score 1 Par")
   })
+}
+
+test "the saved game doesn't depend on the working folder" with scenarios {
+  scenarios.run(
+    main.main,
+    autostart: false,
+    settings: ["HOME=/home/ann", "XDG_STATE_HOME=state"],
+    () => {
+      first = open(seven)
+      _ = press(first, "25{enter}")
+      quit(first)
+      expect saved_files().keys() == ["/home/ann/.local/state/secret-rule/game.save"]
+      expect words_on(open()).contains("Level 7/10 Two Locks Score 1 Par")
+        and not is_folder("state")
+    },
+  )
+}
+
+test "with only a relative path, there's nowhere to save" with scenarios {
+  scenarios.run(
+    main.main,
+    autostart: false,
+    settings: [each("XDG_STATE_HOME=state", "HOME=state")],
+    () => {
+      expect words_on(open(seven)).contains("Not saved") and not is_folder("state")
+    },
+  )
 }
