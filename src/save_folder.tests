@@ -31,6 +31,25 @@ test "the folder is under XDG_STATE_HOME, or else under the home folder" {
   expect Fs.files.has("/home/ann/.local/state/secret-rule/game.save")
 }
 
+const not_absolute: List<Text?> = [none, "", "a", ".", "./a", "../a", "a/b", "~", "~/a", " ", " /a"]
+
+test "the folder is under the first of those that's an absolute path, and never anywhere else" {
+  (state, home) = (each(not_absolute + ["/state"]), each(not_absolute + ["/home/ann"]))
+  Env.vars.clear()
+  if state is some(value) { Env.vars["XDG_STATE_HOME"] = value }
+  if home is some(value) { Env.vars["HOME"] = value }
+
+  var folder = SaveFolder.new()
+  folder.save_game(game_of(1)) catch Obstacle(:no_home) {}
+  if state == "/state" {
+    expect Fs.files.keys() == [game_path]
+  } else if home == "/home/ann" {
+    expect Fs.files.keys() == ["/home/ann/.local/state/secret-rule/game.save"]
+  } else {
+    expect Fs.files.is_empty()
+  }
+}
+
 test "with no home there's no saved game, and nowhere to save" {
   Env.vars.clear()
   var folder = SaveFolder.new()
