@@ -75,7 +75,13 @@ pub fn SaveFolder.new() -> SaveFolder {
 }
 
 fn location() -> Path? {
-  settings.path("XDG_STATE_HOME/secret-rule") else settings.path("HOME/.local/state/secret-rule")
+  if_absolute(settings.path("XDG_STATE_HOME/secret-rule"))
+    else if_absolute(settings.path("HOME/.local/state/secret-rule"))
+}
+
+// Any other path would give each working folder a saved game of its own.
+fn if_absolute(take path: Path?) -> Path? {
+  if path is some(given) and given.display().starts_with("/") { path } else { none }
 }
 
 // Makes the folder if it's missing, and returns its path.

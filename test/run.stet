@@ -3,6 +3,7 @@
 import exec
 import net
 import settings
+import system
 import tasks
 import extra/tui
 
@@ -18,7 +19,10 @@ fn wait_for(terminal: net.Conn, edit screen: tui.Pane, text: Str) {
 }
 
 // This is in the empty folder that the script starts in, far from anyone's real saves.
-fn state_folder() -> List<exec.EnvVar> { [exec.EnvVar { name: "XDG_STATE_HOME", value: "state" }] }
+fn state_folder() -> List<exec.EnvVar> {
+  here = exec.output("pwd", timeout: 10s)
+  [exec.EnvVar { name: "XDG_STATE_HOME", value: system.any_setting("{here.trim()}/state") }]
+}
 
 fn open_window(program: exec.Command) -> exec.Child {
   options = exec.Start {
