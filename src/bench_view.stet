@@ -14,41 +14,47 @@ const least_height = 4
 
 // `below` draws what comes under the bench, and is told how many lines the bench can spare for it.
 pub fn show(app: App, terminal_lines: Size, below: fn(Int)) {
-  show_columns(app, true, terminal_lines, below)
-
   // Each list would take these keys for itself, and leave none for the other.
+  var is_paging = false
   ui.intercept_keys(event => {
-    direction = paging(event, app) else return false
+    direction = match event {
+      :key(:page_up, :plain) if app.dialog is none => -1
+      :key(:page_down, :plain) if app.dialog is none => 1
+      else => return false
+    }
+
     for passes in [true, false] {
       (first, end) = ui.visible_items(title(passes))
       ui.scroll_by(title(passes), direction * (end - first))
     }
 
+    is_paging = true
     true
   })
-}
 
-// Returns the direction in which this key scrolls the bench, if it does.
-fn paging(event: tui.Event, app: App) -> Int? {
-  match event {
-    :key(:page_up, :plain) if app.dialog is none => -1
-    :key(:page_down, :plain) if app.dialog is none => 1
-    else => none
-  }
+  show_columns(app, true, terminal_lines, is_paging, below)
 }
 
 // A list forgets where it was scrolled to as soon as it isn't drawn, so this draws both in no room.
 pub fn keep_out_of_sight(app: App) {
-  ui.row(width: :fixed(0), height: :fixed(0), () => show_columns(app, false, 0, _ => {}))
+  ui.row(width: :fixed(0), height: :fixed(0), () => show_columns(app, false, 0, false, _ => {}))
 }
 
-fn show_columns(app: App, is_in_sight: Bool, terminal_lines: Size, below: fn(Int)) {
+fn show_columns(
+  app: App,
+  is_in_sight: Bool,
+  terminal_lines: Size,
+  is_paging: Bool,
+  below: fn(Int),
+) {
   ui.with_size((columns, lines) => {
     (_, room) = measure(columns, lines, is_in_sight)
     (_, terminal_height) = measure(columns, terminal_lines, is_in_sight)
     ui.row(
       height: :fill,
-      () => for passes in [true, false] { show_column(app, passes, is_in_sight, terminal_height) },
+      () => for passes in [true, false] {
+        show_column(app, passes, is_in_sight, terminal_height, is_paging)
+      },
     )
     below(room - least_height)
   })
@@ -59,7 +65,7 @@ table title(passes: Bool) -> Str {
   false => "✗ Fails"
 }
 
-fn show_column(app: App, passes: Bool, is_in_sight: Bool, terminal_height: Size) {
+fn show_column(app: App, passes: Bool, is_in_sight: Bool, terminal_height: Size, is_paging: Bool) {
   name = title(passes)
   bench = app.game.round.bench
   positions = List.filled_by(bench.size, at => at).filter(at => bench[at].passes == passes)
@@ -82,7 +88,7 @@ fn show_column(app: App, passes: Bool, is_in_sight: Bool, terminal_height: Size)
     place = if app.marked() is some(marked) { positions.find(marked) } else { none }
     has_changed = ui.has_changed("answer {name}", "{app.answer_count} {width} {terminal_height}")
     column = Column { name, line_count, height, marked_line: place.map(at => at / per_line) }
-    scrolling.keep_place(column, has_changed, event => paging(event, app) is not none)
+    scrolling.keep_place(column, has_changed, is_paging)
   }))
 }
 

@@ -1,13 +1,12 @@
 // Keeps a column of the bench where it's scrolled to, while what's below it changes its height.
 import bytes { encode_to, try_decode }
 import extra/term_ui as ui
-import extra/tui
 
 pub data Column { name: Str, line_count: Int, height: Size, marked_line: Int? }
 
 // Call this after drawing the column's list. `has_changed` is true after an answer or a resize,
 // either of which goes to the marked row.
-pub fn keep_place(column: Column, has_changed: Bool, is_paging: fn(tui.Event) -> Bool) {
+pub fn keep_place(column: Column, has_changed: Bool, is_paging: Bool) {
   ui.with_state("scroll", column.name, Scroll {}, read_scroll, write_scroll, (edit scroll) => {
     scroll.observe(column)
     if has_changed and column.marked_line is not none {
@@ -17,10 +16,7 @@ pub fn keep_place(column: Column, has_changed: Bool, is_paging: fn(tui.Event) ->
     if has_changed or column.height != scroll.height { scroll.place(column) }
 
     // Paging chooses what's in sight, even if the column can't move any further.
-    ui.intercept_keys(event => {
-      if is_paging(event) { scroll.chosen_top = scroll.top }
-      false
-    })
+    if is_paging { scroll.chosen_top = scroll.top }
   })
 }
 

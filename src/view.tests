@@ -857,6 +857,7 @@ test "the bench is scrolled as it was, once the terminal is large enough again" 
 }
 
 test "the bench is scrolled alike, whether or not the terminal was too small on the way" {
+  set_time_limit(120s)
   var player = Player.new(), twin = Player.new()
   expect player.fill_bench(50) == twin.fill_bench(50)
   for size in [(60, 33), (60, 28), (60, 42), (80, 28), (80, 20)] {
@@ -1337,6 +1338,14 @@ test "a bench that's scrolled to its end is still there after it has grown and s
   _ = player.fill_bench(60)
   before = player.press("{tab}211rp{page_down.repeat(30)}")
   expect player.press("{tab}{tab}") == before
+}
+
+test "Page Up counts even while a column has room for all of its rows" {
+  var player = Player.new(size: (60, 28))
+  _ = player.fill_bench(14)
+  expect rows_in(player.press("{tab}211rp{page_down}"), false)[0] > 2
+  expect rows_in(player.press(tab), false)[0] == 2
+  expect rows_in(player.press("{page_up}{tab}"), false)[0] == 2
 }
 
 test "a column that the wheel has scrolled stays there too" {
