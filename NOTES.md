@@ -1,12 +1,7 @@
 # Notes
 
 ## Open questions
-1. **What should the line about my theory do when it's too long for the terminal?** It's meant to list
-   each row, but a long enough list would push the bench off the screen, against rule 10. For now it
-   takes every line that it can while the bench keeps two, lists the lowest rows that fit there, and
-   counts the rest: "Your theory gets rows 2, 3, 5 and 40 more wrong." If not even one line is spare,
-   it's left out. That takes a very long theory in a narrow terminal of 28 lines, and a score so long
-   that the header wraps.
+None.
 
 ## Rules that must always hold
 1. **A right theory wins, and only a right one.** Right means that it sorts every possible row as
@@ -16,7 +11,7 @@
 4. **The bench never lies.** Every row is in the column where the secret puts it, and stays there.
 5. **The secret doesn't change during a round,** and isn't shown until the round is over.
 6. **I can always build the secret from the menus.**
-7. **Fewer experiments always make a better score,** if the rest of my play is the same.
+7. **Fewer experiments make a better score,** given the same counterexamples and giving up.
 8. **A phrase means what its English says,** in a theory and in a secret.
 9. **A level's hint is true of its secret.** Where it names a sort of phrase, such as likeness or
    variety, it means that entry in the menu.
@@ -33,6 +28,11 @@
     fits if, and only if, proposing it wouldn't give me a pointer.
 17. **That line tells me nothing that I couldn't work out from the bench and my theory.**
 18. **Only the parts that save can get at a game's saved form,** which holds its secret.
+19. **A window never saves over a game that another window has open.**
+20. **What I'm told about saving and about my best is true when I'm told it.**
+21. **Picking a word or switching desks never pulls back a bench that I've scrolled.**
+22. **A new game never replaces the only record of a win,** unless `--new` has started the bests
+    afresh.
 
 ## Other rules that a player would notice
 - The empty row isn't a row, so two theories that differ only there are the same.
@@ -47,8 +47,11 @@
 - A counterexample costs 2, or guessing would beat testing.
 - A pointer costs nothing. It's to the shortest row that refutes the theory, and the earliest of those.
 - While a wrong theory is being mended, the notice says whether it now gets the marked row right.
-- The line about my theory takes its room from the bench. As it comes, goes, grows or shrinks, a marked
-  row that's in sight stays in sight, and a bench that I've scrolled elsewhere isn't pulled back.
+- The line about my theory takes its room from the bench, down to the bench's last two lines. A list
+  with no room ends "and N more wrong.", and the line is left out if no line is spare.
+- As the bench grows and shrinks, a marked row that's in sight stays in sight, and a column that I've
+  scrolled moves no further than that takes. One that has room to spare after its last row shows
+  earlier rows too, until it shrinks again. A new answer or a resize goes to the marked row.
 - If a row is too short to have a place, "the third piece is red" fails it, and "isn't red" passes it.
 - Zero is even. A lone piece is both first and last. An order takes two separate pieces.
 - "Subtler" means a less obvious sort of rule, and not one that takes more experiments, so the levels
@@ -58,7 +61,7 @@
 - Giving up shows the secret, and deals another on the same level. The level's score carries on.
 - The next secret is never the one that was just shown.
 - Giving up and quitting ask first. Ctrl-C, and `q` on the scorecard, don't.
-- In a terminal that's large enough, nothing is cut off but the line about my theory (question 1), and
+- In a terminal that's large enough, nothing is cut off but the line about my theory, and
   the bench has at least two lines unless the scorecard has taken its place. Under 80 columns, the
   scorecard is one list and not two halves.
 - Where the bench has no room for the word "counterexample", it says "(+2)".
@@ -78,8 +81,12 @@
 - After `--new` sets damaged bests aside, they start empty. If I then keep my unfinished game, the
   levels that it has won count again.
 - A save that's damaged while I'm playing is left as it is, and the screen says "Not saved" until
-  it's moved away or put back.
-- A folder that can't be made or reached is nowhere to save, and has no bests. A file in it that
-  can't be read is a damaged save.
-- A window that had nowhere to save starts saving once it can, but never over a game that another
-  window has saved in the meantime.
+  it's moved away or put back. Each save looks again, even in a game that sets no bests.
+- A new game that's waiting to replace the only record of a win is saved once the bests can take that
+  win, or once it has done as well on each level that the old game won.
+- A folder that can't be made or reached is nowhere to save, and has no bests for a start or for
+  `--scores`. A file in it that can't be read is a damaged save.
+- A folder that's removed during play is made again, so its bests count as moved away, and not as out
+  of reach.
+- A window that had nowhere to save, or was kept out by another, starts saving once it can, but never
+  over a game that another window has changed in the meantime.

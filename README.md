@@ -53,24 +53,39 @@ Only `y` replaces it, and `n` or Esc resumes it. `--level` or `--seed` without `
 which never reads or changes anything saved.
 
 The files are game.save and bests.save, in `$XDG_STATE_HOME/secret-rule`, or else in
-`~/.local/state/secret-rule`. They're binary, so a look won't spoil the secret, but they aren't
-encrypted.
+`~/.local/state/secret-rule`. An `XDG_STATE_HOME` or `HOME` that isn't an absolute path counts as
+unset. The files are binary, so a look won't spoil the secret, but they aren't encrypted.
 
 ## Best scores
 A level's best is the lowest score that you've won it with, counting rounds that you gave up. The
 whole game's best is the lowest total of one game that won all ten levels. Each win says "New best!",
-or what your best is. Bests outlast `--new`. Practice sets none, and nor does a game that was begun
-with `--seed`. `--scores` lists them, needs no terminal and takes no other option.
+or what your best is. It goes by the bests as they're saved at that moment, or if they're damaged or
+out of reach, by the last that could be read.
+
+Bests outlast `--new`. Practice sets none, and nor does a game that was begun with `--seed`.
+`--scores` lists them, needs no terminal and takes no other option.
 
 ## When something goes wrong
 - **Another window has the saved game.** A second one says so, and exits with 1. Practice and
   `--scores` still work, and a game that was killed blocks nothing.
+- **The folder is replaced with a copy during play.** Your window goes on saving there, unless another
+  has opened the copy first. Then that one keeps the game, and yours says "Not saved".
 - **A save is cut short, changed or unreadable.** It's never played or overwritten. The program names
   it and exits with 1, as `--scores` does if it's the bests. `--new` keeps it under a name such as
   game.save.damaged-1, and starts afresh. If only the bests are damaged, answer `n` to keep your game.
+- **The bests are damaged during play.** Your game is still saved, and quitting says so, but the screen
+  says "Not saved" until they're moved away or put back. Only a new game has to wait for that, if the
+  old one has the only record of a win.
 - **Saving fails, or there's nowhere to save.** Play goes on, and the last good save stays whole. The
   screen says "Not saved" until a later save works. Each move that's saved tries again, and so does
   `q`.
+
+## Limits
+- A save that's a link to another folder counts as damaged.
+- Putting back an older saved game during play doesn't end "Not saved". A window knows only its last
+  save, and the one that it replaced.
+- A window that can't save may still keep others out.
+- Giving up in a copy of the save shows the secret.
 
 ## What's proved
 These are proved of the game and the bests in memory. Reading keys, wording and drawing the screen,
@@ -117,8 +132,7 @@ proofs don't rule out a panic.
   That each win is compared with your saved best is only tested.
 
 One thing is proved about the files: a save asks for the folder's lock before it writes either. That
-this keeps a second window out is only tested, and it can fail if the folder is replaced during play
-(REVIEWS.md).
+this keeps a second window out is only tested.
 
 ## What keeps the secret from the screen's code
 The compiler enforces these, and test/secrecy.sh checks that it refuses the ways to a saved form.
@@ -160,6 +174,7 @@ row's reverse if that fails. That the dealer always finds a secret is only teste
 - The line about a theory. In random games at random sizes, it's compared with what the theory's
   English says of the bench, and with what proposing would do. The code that words it is given only
   the bench, the theory and the room that it has.
+- That the bench stays where you scrolled it, through random editing keys at random sizes.
 - That secrets are varied, that they're fair on rows that the dealer didn't try, and that a secret
   of two phrases is never just the opposite of one of them.
 - That par can be made on every level, by a player who knows all of the level's secrets.
@@ -168,6 +183,9 @@ row's reverse if that fails. That the dealer always finds a secret is only teste
   notebook of the scores on the screen. A save is cut at every length, and changed at every byte.
 - What goes wrong. On a simulated machine, a move, a win and starting over meet crashes, power cuts
   and failing disks, and several windows start at once. A script kills and resumes the built program.
+- Saves that change during play. The folder is copied, removed and brought back at random under several
+  windows, and the bests are cut, moved and put back. What you're told is compared with the files and
+  with `--scores`.
 - The scorecard and the options, including that practice saves nothing and `--seed` sets no bests.
 
 Nothing checks that the pars suit a person, or that each level is subtler than the last.
@@ -176,7 +194,8 @@ Nothing checks that the pars suit a person, or that each level is subtler than t
 In src/, rules.stet says what rules mean, search.stet compares two, and round.stet judges theories.
 levels.stet deals secrets and game.stet keeps score. menus.stet, editor.stet and wording.stet build
 a theory and put it into English, and fit.stet says which rows it gets wrong. app.stet is the
-workbench's state, and view.stet draws it if terminal_size.stet says that there's room.
+workbench's state, and view.stet draws it if terminal_size.stet says that there's room. scrolling.stet
+keeps the bench where it's scrolled to.
 
 sitting.stet resumes the game and decides when to save it. save_folder.stet has the files and their
 lock, save_format.stet their bytes, and bests.stet the best scores. saved/ records the saved types,
