@@ -1,10 +1,8 @@
 // Short ways to write rows and rules in tests.
 import random
 import ./game { Game }
-import ./menus { Choice, choices_of }
 import ./pieces { Color, Piece, Row, Shape, all_pieces }
 import ./rules { Clause, Comparison, Feature, Kind, Pair, Phrase, Place, Relation, Rule }
-import ./theory_view
 
 pub const red = Kind { color: :red }
 pub const blue = Kind { color: :blue }
@@ -83,19 +81,4 @@ pub fn peek(game: Game) -> Rule {
   var spoiled = copy game
   spoiled.give_up()
   spoiled.round.revealed_secret() else panic("giving up reveals the secret")
-}
-
-// Returns the keys that build this rule, from the first blank on.
-pub fn keys_for(rule: Rule) -> Text {
-  choices = match rule {
-    :single(clause) => choices_of(clause) + [Choice.joiner(none)]
-    :joined(first, joiner, second) =>
-      choices_of(first) + [Choice.joiner(joiner)] + choices_of(second)
-  }
-
-  keys = choices.map(choice => {
-    "{theory_view.key_for(choice, choice.menu().find(choice) else panic("it's on its menu"))}"
-  })
-
-  keys.join("")
 }

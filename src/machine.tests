@@ -6,12 +6,10 @@ import server/scenarios {
   HostProcess, becomes_true, main_host, read_file_bytes, run_command, start_command, wait,
 }
 import ./app { App }
-import ./helpers { keys_for, peek }
+import ./helpers { peek }
+import ./keyboard { enter, keys_for, tab }
 import ./main
 import ./save_format { SavedGame }
-
-pub const enter = "\r"
-pub const tab = "\t"
 
 pub const seven = "--new --level 7 --seed 5"
 pub const folder_path = "/state/secret-rule"

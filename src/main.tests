@@ -2,6 +2,7 @@
 import sockets { FakeSignals }
 import system { FakeEnv, FakeLog, FakeStdin, FakeStdout }
 import unix { FakeTerminal }
+import ./keyboard { ctrl_c, enter }
 
 with Env = FakeEnv.new(),
   Log = FakeLog.new(),
@@ -13,7 +14,7 @@ with Env = FakeEnv.new(),
 test "q quits, and the terminal is put back" {
   // If the q were lost, the program would rightly keep running.
   run_as_written()
-  Stdin.after(1s, "244\r")
+  Stdin.after(1s, "244{enter}")
   Stdin.after(2s, "qy")
   expect main() == 0 and Terminal.mode is :normal
   expect Stdout.out.contains("Roll Call")
@@ -21,7 +22,7 @@ test "q quits, and the terminal is put back" {
 
 test "Ctrl-C isn't a success" {
   run_as_written()
-  Stdin.after(1s, "\x03")
+  Stdin.after(1s, ctrl_c)
   expect main() == 130
 }
 
@@ -29,7 +30,7 @@ test "at 1 by 1 the game keeps running, until Ctrl-C" {
   run_as_written()
   (Terminal.columns, Terminal.rows) = (1, 1)
   Stdin.after(1s, "qy")
-  Stdin.after(2s, "\x03")
+  Stdin.after(2s, ctrl_c)
   expect main() == 130 and Terminal.mode is :normal
 }
 

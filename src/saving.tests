@@ -3,15 +3,12 @@ import server/scenarios {
   CommandResult, main_host, power_loss, remove_file, read_file_bytes, run_command, set_disk_fault,
   start_command, wait, write_file,
 }
+import ./keyboard { ctrl_c, down, enter, escape, tab, up }
 import ./machine {
-  bests_path, enter, game_path, is_folder, kill_at, on_a_new_machine, open, press, quit,
-  saved_files, scores, seven, shows_as_saved, start_over, tab, win, winning_keys, words_on,
+  bests_path, game_path, is_folder, kill_at, on_a_new_machine, open, press, quit, saved_files,
+  scores, seven, shows_as_saved, start_over, win, winning_keys, words_on,
 }
 import ./main
-
-const up = "\x1b[A"
-const down = "\x1b[B"
-const ctrl_c = "\x03"
 
 test "with no options, the game resumes where it was quit" with scenarios {
   on_a_new_machine(() => {
@@ -184,7 +181,7 @@ test "one window has the saved game, and only y starts over" with scenarios {
     expect asked.wait_for_exit(1s) == 130 and saved_files() == before
 
     declined = open("--new")
-    kept = press(declined, each("n", "\x1b"))
+    kept = press(declined, each("n", escape))
     expect kept.contains("Level 7/10") and kept.contains("Score 1 Par") and kept.contains("Welcome")
     quit(declined)
 

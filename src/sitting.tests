@@ -1,7 +1,10 @@
 // These tests stop and resume games at random, on a fake disk.
 import system { FakeDisk, FakeEnv }
 import extra/term_ui as ui
-import ./helpers { keys_for, peek }
+import ./helpers { peek }
+import ./keyboard {
+  Presses, backspace, down, enter, keys_for, left, right, tab, to_experiment, to_theory, up,
+}
 import ./levels { Level }
 import ./rules { Rule }
 
@@ -30,11 +33,10 @@ type Moves = List<Move> where it.size <= 25
 // The keys do the same whatever is on the desk, which a kill may set back.
 fn keys_of(move: Move, app: App) -> Text {
   if app.game.round.status is not :open { return "n" }
-  (to_theory, to_experiment) = if app.desk is :theory { ("\x1b[H", "\t") } else { ("\t\x1b[H", "") }
   match move {
-    :test_row(number) => "{to_experiment}{"\x7f".repeat(5)}{number % 100}\r"
-    :propose(theory) => "{to_theory}{keys_for(theory)}p"
-    :win => "{to_theory}{keys_for(peek(app.game))}p"
+    :test_row(number) => "{to_experiment(app)}{backspace.repeat(5)}{number % 100}{enter}"
+    :propose(theory) => "{to_theory(app)}{keys_for(theory)}p"
+    :win => "{to_theory(app)}{keys_for(peek(app.game))}p"
     :give_up => "gy"
     :stop(_) => ""
   }
@@ -67,10 +69,8 @@ test "a game that's stopped and resumed is the same as one sitting" (
   }
 }
 
-type Presses = List<u8> where it.size <= 30
-
 const desk_keys: List<Text> =
-  ["1", "2", "5", "b", "r", "p", "\t", "\r", "\x7f"] + ["\x1b[A", "\x1b[B", "\x1b[C", "\x1b[D"]
+  ["1", "2", "5", "b", "r", "p", tab, enter, backspace] + [up, down, right, left]
 
 test "closing after every key changes nothing on either desk" (keys: Presses) {
   set_time_limit(120s)

@@ -1,8 +1,9 @@
 // These tests replace the save folder while windows are open.
 import server/scenarios { CommandResult, HostProcess, read_file_bytes, run_command, write_file }
+import ./keyboard { enter }
 import ./machine {
-  enter, folder_path, game_path, is_folder, move, on_a_new_machine, open, press, quit, saved_files,
-  seven, shows_as_saved, words_on,
+  folder_path, game_path, is_folder, move, on_a_new_machine, open, press, quit, saved_files, seven,
+  shows_as_saved, words_on,
 }
 
 // This is `mv secret-rule old; cp -r old secret-rule`.

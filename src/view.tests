@@ -2,25 +2,16 @@
 import ./app { Dialog }
 import ./bests { Bests }
 import ./english { read_against }
-import ./helpers { every_clause, keys_for, peek, row_of, rows_of_size, rule_of }
+import ./helpers { every_clause, peek, row_of, rows_of_size, rule_of }
+import ./keyboard {
+  Presses, backspace, down, end, enter, escape, home, keys_for, left, page_down, page_up, right,
+  row_keys, tab, to_experiment, to_theory, up, wheel_down_on_passes, wheel_up_on_fails,
+}
 import ./menus { Form, choices_of, form_of }
 import ./pieces { Color, Piece, Row, all_pieces }
 import ./rules { Clause, Joiner, Kind, Rule }
 import ./save_format { SavedGame }
 import ./wording
-
-const enter = "\r"
-const backspace = "\x7f"
-const escape = "\x1b"
-const tab = "\t"
-const up = "\x1b[A"
-const down = "\x1b[B"
-const right = "\x1b[C"
-const left = "\x1b[D"
-const home = "\x1b[H"
-const page_up = "\x1b[5~"
-const page_down = "\x1b[6~"
-const end = "\x1b[F"
 
 type Player { app: App, session: ui.Session, saving: Saving = :practice }
 
@@ -113,8 +104,6 @@ test "a row has one to five pieces" {
   expect player.press("123456").contains("A row has at most 5 pieces.")
   expect player.press("{backspace}{enter}").contains("R● R▲ R■ B● passes.")
 }
-
-type Presses = List<u8> where it.size <= 30
 
 // Each key that the game names, first as xterm sends it, and then as other terminals do.
 const spellings: List<List<Text>> = [
@@ -581,10 +570,6 @@ type Move =
 
 type Moves = List<Move> where it.size <= 20
 
-fn row_keys(row: [Piece]) -> Text {
-  row.map(piece => "{3 * Int(piece.color) + Int(piece.shape) + 1}").join("")
-}
-
 // Returns a theory that's often wrong only about a row that repeats this piece.
 fn near_miss(secret: Rule, piece: Piece) -> Rule {
   :single(clause) = secret else return rule_of(:at(:first, Kind { color: piece.color }))
@@ -807,10 +792,10 @@ fn is_too_small(size: (Int, Int)) -> Bool {
   columns < 60 or lines < 20 or (columns < 80 and lines < 28)
 }
 
-// These reach both desks, every dialog and the end of a round. The last turns the mouse's wheel.
+// These reach both desks, every dialog and the end of a round.
 const assorted_keys: List<Text> = ["1", "2", "5", "9", "12345{enter}", enter, backspace, "r", tab]
   + [up, down, left, right, "p", "g", "gy", "n", "q", "?", escape]
-  + [page_up, page_down, "\x1b[<65;5;4M"]
+  + [page_up, page_down, wheel_down_on_passes]
 
 fn assorted_key(number: u8) -> Text { assorted_keys[number % assorted_keys.size] }
 
@@ -1018,20 +1003,16 @@ test "nothing is cut off in a terminal that's large enough" (
   player.saving = saving
   player.expect_nothing_is_cut("")
   for play in plays {
-    is_open = player.app.game.round.status is :open and player.app.dialog is none
-    (to_theory, to_experiment) = if player.app.desk is :theory {
-      (home, tab)
-    } else {
-      (tab + home, "")
-    }
-
+    app = player.app
+    is_open = app.game.round.status is :open and app.dialog is none
     player.expect_nothing_is_cut(match play {
       :press(key) => assorted_key(key)
       _ if not is_open => "n"
-      :type_theory(theory) => to_theory + keys_for(theory)
-      :fill_the_bench => to_experiment + "123456789".chars.map(key => "{key}789{enter}").join("")
-      :nearly_win(piece) => "{to_theory}{keys_for(near_miss(peek(player.app.game), piece))}p"
-      :win => "{to_theory}{keys_for(peek(player.app.game))}p"
+      :type_theory(theory) => to_theory(app) + keys_for(theory)
+      :fill_the_bench =>
+        to_experiment(app) + "123456789".chars.map(key => "{key}789{enter}").join("")
+      :nearly_win(piece) => "{to_theory(app)}{keys_for(near_miss(peek(app.game), piece))}p"
+      :win => "{to_theory(app)}{keys_for(peek(app.game))}p"
     })
   }
 }
@@ -1351,7 +1332,7 @@ test "Page Up counts even while a column has room for all of its rows" {
 test "a column that the wheel has scrolled stays there too" {
   var player = Player.new(size: (60, 28))
   at_end = rows_in(player.fill_bench(60), false)[0]
-  top = rows_in(player.press("\x1b[<64;45;5M".repeat(3)), false)[0]
+  top = rows_in(player.press(wheel_up_on_fails.repeat(3)), false)[0]
   expect top < at_end
   for keys in [tab, "2", tab] { expect rows_in(player.press(keys), false)[0] == top }
 }
