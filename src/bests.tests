@@ -1,13 +1,13 @@
 import ./helpers { peek, row_of }
 
-fn win(edit game: Game) { expect game.propose(peek(game)) == :win }
+fn propose_the_secret(edit game: Game) { expect game.propose(peek(game)) == :win }
 
 // Wins every level from this one on, with one experiment each.
 fn whole_run(first: Level) -> Game {
   var game = Game.new(first, 1)
   loop {
     _ = game.experiment(row_of("rc"))
-    win(edit game)
+    propose_the_secret(edit game)
     if game.is_complete() { return game }
     expect Bests.won_in(game).best(:whole_game) is none
     game.start_next_round()
@@ -20,7 +20,7 @@ test "a level counts once it's won, with the rounds that were given up" {
   game.give_up()
   expect Bests.won_in(game) == Bests.new()
   game.start_next_round()
-  win(edit game)
+  propose_the_secret(edit game)
   expect Bests.won_in(game).scores == Map.of_pairs([(Goal.level(:places), 5)])
   game.start_next_round()
   expect Bests.won_in(game).scores == Map.of_pairs([(Goal.level(:places), 5)])
@@ -30,7 +30,7 @@ test "the whole game's best takes all ten levels in one game" {
   expect Bests.won_in(whole_run(:roll_call)).best(:whole_game) == 10
 
   var first_level = Game.new(:roll_call, 1), bests = Bests.won_in(whole_run(:places))
-  win(edit first_level)
+  propose_the_secret(edit first_level)
   bests.merge(Bests.won_in(first_level))
   expect bests.scores.size == 10 and bests.best(:whole_game) is none
 }

@@ -2,9 +2,10 @@
 import server/scenarios { HostProcess, read_file_bytes, remove_file, run_command, write_file }
 import ./keyboard { enter }
 import ./machine {
-  bests_path, folder_path, game_path, is_folder, link, move, on_a_new_machine, open, press, quit,
-  saved_app, saved_files, scores, seven, shows_as_saved, start_over, win, winning_keys, words_on,
+  is_folder, link, move, on_a_new_machine, open, press, quit, saved_app, saved_files, scores, seven,
+  shows_as_saved, start_over, win, winning_keys, words_on,
 }
+import ./save_files { bests_path, folder_path, game_path }
 
 const only_the_game_is_saved = "Your game is saved, but your best scores aren't."
 

@@ -1,4 +1,4 @@
-// Runs the real main in windows on a simulated machine, whose disk outlasts them.
+// Helpers that run the real main in windows on a simulated machine, whose disk outlasts them.
 import file_details
 import io
 import extra/tui
@@ -9,12 +9,9 @@ import ./app { App }
 import ./helpers { peek }
 import ./keyboard { enter, keys_for, tab }
 import ./main
-import ./save_format { SavedGame }
+import ./save_files { game_path, resumed_from }
 
 pub const seven = "--new --level 7 --seed 5"
-pub const folder_path = "/state/secret-rule"
-pub const game_path = "/state/secret-rule/game.save"
-pub const bests_path = "/state/secret-rule/bests.save"
 
 pub fn on_a_new_machine(scene: fn()) {
   scenarios.run(
@@ -101,9 +98,7 @@ pub fn scores() -> List<Text> {
 }
 
 pub fn saved_app(path: Str = game_path) -> App {
-  contents = read_file_bytes(path) else panic("there's no saved game")
-  saved = save_format.decode<SavedGame>(contents) else panic("it's damaged")
-  App.resume(saved.workbench)
+  resumed_from(read_file_bytes(path) else panic("there's no saved game"))
 }
 
 // Returns the keys that win the saved round, from the desk for experiments.

@@ -2,17 +2,14 @@ import file_details
 import system { FakeDisk, FakeEnv }
 import ./helpers { peek }
 import ./menus { choices_of }
+import ./save_files { contents_for, game_path }
 
 with Env = FakeEnv { vars: Map.of_pairs([("XDG_STATE_HOME", "/state")]) },
   Fs, Disk, FileInfo, FileControl = FakeDisk.new()
 
-const game_path = "/state/secret-rule/game.save"
-
 fn game_of(seed: u64) -> App { App.new(:places, seed) }
 
-fn holds_game(seed: u64) -> Bool {
-  Fs.files.get(game_path) == save_format.encode(SavedGame { workbench: game_of(seed).snapshot() })
-}
+fn holds_game(seed: u64) -> Bool { Fs.files.get(game_path) == contents_for(game_of(seed)) }
 
 test "the folder is under XDG_STATE_HOME, or else under the home folder" {
   Env.vars["HOME"] = "/home/ann"

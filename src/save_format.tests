@@ -2,14 +2,12 @@ import codec
 import ./app { App }
 import ./helpers { peek, row_of }
 import ./levels { Level }
+import ./save_files { contents_for, resumed_from }
 import ./wording
-
-fn saved_game(app: App) -> List<u8> { encode(SavedGame { workbench: app.snapshot() }) }
 
 test "a game reads back, and goes on to deal the same secrets" (level: Level, seed: u64) {
   var app = App.new(level, seed)
-  saved = decode<SavedGame>(saved_game(app)) else panic("it didn't read back")
-  var resumed = App.resume(saved.workbench)
+  var resumed = resumed_from(contents_for(app))
   for _ in 0..3 {
     expect resumed.game.round == app.game.round and resumed.game.current == app.game.current
     app.give_up()
@@ -20,7 +18,7 @@ test "a game reads back, and goes on to deal the same secrets" (level: Level, se
 }
 
 test "a save that's cut short, lengthened or changed in any byte is refused" {
-  contents = saved_game(App.new(:two_locks, 5))
+  contents = contents_for(App.new(:two_locks, 5))
   expect decode<SavedGame>(contents + [0]) is none
   for at in 0..contents.size {
     expect decode<SavedGame>(contents[..at]) is none
@@ -34,7 +32,7 @@ test "a save that's cut short, lengthened or changed in any byte is refused" {
 
 test "a save has none of its secret's words" {
   app = App.new(each(Level.all), 5)
-  contents = saved_game(app).lower_ascii()
+  contents = contents_for(app).lower_ascii()
   for word in wording.sentence(peek(app.game)).words() {
     expect word.size < 3 or not contents.contains(word)
   }
@@ -51,9 +49,8 @@ const early_save = [
 
 test "an early save still resumes, and is saved again as the same bytes" {
   contents = codec.from_base64(early_save) else panic("it isn't base64")
-  saved = decode<SavedGame>(contents) else panic("it didn't read back")
-  var app = App.resume(saved.workbench)
-  expect saved_game(app) == contents
+  var app = resumed_from(contents)
+  expect contents_for(app) == contents
   expect app.game.current.score == 3 and app.game.round.bench[3].row == row_of("rc bc")
   expect peek(app.game) == peek(App.new(:two_locks, 5).game)
   expect wording.sentence(app.editor.theory()) == "the second piece is blue"

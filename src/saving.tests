@@ -1,14 +1,15 @@
-// These tests run the real main in windows on a simulated machine, whose disk outlasts them.
+// These tests check what a player finds after stopping: the game, the bests, and a damaged save.
 import server/scenarios {
   CommandResult, main_host, power_loss, remove_file, read_file_bytes, run_command, set_disk_fault,
   start_command, wait, write_file,
 }
 import ./keyboard { ctrl_c, down, enter, escape, tab, up }
 import ./machine {
-  bests_path, game_path, is_folder, kill_at, on_a_new_machine, open, press, quit, saved_files,
-  scores, seven, shows_as_saved, start_over, win, winning_keys, words_on,
+  is_folder, kill_at, on_a_new_machine, open, press, quit, saved_files, scores, seven,
+  shows_as_saved, start_over, win, winning_keys, words_on,
 }
 import ./main
+import ./save_files { bests_path, game_path }
 
 test "with no options, the game resumes where it was quit" with scenarios {
   on_a_new_machine(() => {
@@ -109,7 +110,7 @@ test "a counterexample can't be taken back by killing the game" with scenarios {
   })
 }
 
-test "nor can giving up, or the next deal" with scenarios {
+test "giving up and the next deal can't be taken back by killing the game" with scenarios {
   on_a_new_machine(() => {
     kill_at(open(seven), "gy", "The secret:")
     second = open()

@@ -19,21 +19,21 @@ fn Window.press(edit self, keys: Str) -> Text {
   @session.render((edit provider) => with ui.View = edit provider { @sitting.show() }).text()
 }
 
-fn open(level: Level, seed: u64, is_new: Bool = false) -> Window {
+fn open_window(level: Level, seed: u64, is_new: Bool = false) -> Window {
   var window = Window { sitting: Sitting.open(App.new(level, seed, sets_bests: true), is_new) }
   _ = window.press("")
   window
 }
 
 // Rows have one piece or two, so that some are tested twice.
-type Move = test_row(u8) | propose(Rule) | win | give_up | stop(Stop)
+type Action = test_row(u8) | propose(Rule) | win | give_up | stop(Stop)
 type Stop = kill | power_loss | ctrl_c
-type Moves = List<Move> where it.size <= 25
+type Actions = List<Action> where it.size <= 25
 
 // The keys do the same whatever is on the desk, which a kill may set back.
-fn keys_of(move: Move, app: App) -> Text {
+fn keys_of(action: Action, app: App) -> Text {
   if app.game.round.status is not :open { return "n" }
-  match move {
+  match action {
     :test_row(number) => "{to_experiment(app)}{backspace.repeat(5)}{number % 100}{enter}"
     :propose(theory) => "{to_theory(app)}{keys_for(theory)}p"
     :win => "{to_theory(app)}{keys_for(peek(app.game))}p"
@@ -45,20 +45,21 @@ fn keys_of(move: Move, app: App) -> Text {
 test "a game that's stopped and resumed is the same as one sitting" (
   level: Level,
   seed: u64,
-  moves: Moves,
+  actions: Actions,
 ) {
   set_time_limit(120s)
-  var window = open(level, seed), twin = Window { sitting: Sitting.practice(App.new(level, seed)) }
-  for move in moves {
-    if move is :stop(stop) {
+  var window = open_window(level, seed)
+  var twin = Window { sitting: Sitting.practice(App.new(level, seed)) }
+  for action in actions {
+    if action is :stop(stop) {
       if stop is :ctrl_c { window.sitting.close() }
       if stop is :power_loss { Disk.restart(0) }
       standing = window.sitting.app.standing
-      window = open(:roll_call, 0)
+      window = open_window(:roll_call, 0)
       expect window.sitting.app.standing == standing
     } else {
-      _ = window.press(keys_of(move, window.sitting.app))
-      _ = twin.press(keys_of(move, twin.sitting.app))
+      _ = window.press(keys_of(action, window.sitting.app))
+      _ = twin.press(keys_of(action, twin.sitting.app))
     }
 
     (game, twin_game) = (window.sitting.app.game, twin.sitting.app.game)
@@ -69,30 +70,30 @@ test "a game that's stopped and resumed is the same as one sitting" (
   }
 }
 
-const desk_keys: List<Text> =
+const keys_at_desks: List<Text> =
   ["1", "2", "5", "b", "r", "p", tab, enter, backspace] + [up, down, right, left]
 
 test "closing after every key changes nothing on either desk" (keys: Presses) {
   set_time_limit(120s)
-  var window = open(:two_locks, 5)
+  var window = open_window(:two_locks, 5)
   var twin = Window { sitting: Sitting.practice(App.new(:two_locks, 5)) }
   for key in keys {
-    _ = window.press(desk_keys[key % desk_keys.size])
-    _ = twin.press(desk_keys[key % desk_keys.size])
+    _ = window.press(keys_at_desks[key % keys_at_desks.size])
+    _ = twin.press(keys_at_desks[key % keys_at_desks.size])
     window.sitting.close()
-    window = open(:roll_call, 0)
+    window = open_window(:roll_call, 0)
     (app, twin_app) = (window.sitting.app, twin.sitting.app)
     expect (app.draft, app.editor, app.desk) == (twin_app.draft, twin_app.editor, twin_app.desk)
   }
 }
 
-type Career = play(Move) | start_over(is_seeded: Bool)
+type Career = play(Action) | start_over(is_seeded: Bool)
 type Careers = List<Career> where it.size <= 25
 
 // The notebook goes by what the screen says, and not by the game's own record.
 test "the bests are the lowest scores that the screen showed for a win" (steps: Careers) {
   set_time_limit(120s)
-  var window = open(:roll_call, 0), is_seeded = false, notebook = Map<Level, Int>()
+  var window = open_window(:roll_call, 0), is_seeded = false, notebook = Map<Level, Int>()
   for at, step in steps {
     match step {
       :start_over(with_seed) => {
@@ -101,9 +102,9 @@ test "the bests are the lowest scores that the screen showed for a win" (steps: 
         window = Window { sitting: Sitting.open(fresh, is_new: true) }
         _ = window.press("y")
       }
-      :play(:stop(_)) => window = open(:roll_call, 0)
-      :play(move) => {
-        screen = window.press(keys_of(move, window.sitting.app))
+      :play(:stop(_)) => window = open_window(:roll_call, 0)
+      :play(action) => {
+        screen = window.press(keys_of(action, window.sitting.app))
         if screen.contains("Solved!") { expect_win_line(screen, is_seeded, edit notebook) }
       }
     }

@@ -2,9 +2,10 @@
 import server/scenarios { CommandResult, HostProcess, read_file_bytes, run_command, write_file }
 import ./keyboard { enter }
 import ./machine {
-  folder_path, game_path, is_folder, move, on_a_new_machine, open, press, quit, saved_files, seven,
-  shows_as_saved, words_on,
+  is_folder, move, on_a_new_machine, open, press, quit, saved_files, seven, shows_as_saved,
+  words_on,
 }
+import ./save_files { folder_path, game_path }
 
 // This is `mv secret-rule old; cp -r old secret-rule`.
 fn replace_folder_with_copy() {
@@ -63,12 +64,12 @@ type Turns = List<Turn> where it.size <= 9
 
 // `folder` is the one that it last opened or tried to save in, while nobody else had it. `games`
 // are those that it has loaded and saved.
-type Window { process: HostProcess, folder: Int, games: List<List<u8>> }
+type TrackedWindow { process: HostProcess, folder: Int, games: List<List<u8>> }
 
 // Each folder has a number, which is also its name while it's out of the way.
-type Desktop { windows: List<Window> = [], folder: Int = 0, folder_count: Int = 1 }
+type Desktop { windows: List<TrackedWindow> = [], folder: Int = 0, folder_count: Int = 1 }
 
-fn saved_game() -> List<u8> { read_file_bytes(game_path) else panic("it wasn't saved") }
+fn read_game_file() -> List<u8> { read_file_bytes(game_path) else panic("it wasn't saved") }
 
 fn Desktop.is_taken(self) -> Bool { @windows.any(window => window.folder == @folder) }
 
@@ -78,7 +79,7 @@ fn Desktop.start(edit self) {
     expect process.exit_code() == 1 and process.terminal_output().contains("open in another window")
   } else {
     expect shows_as_saved(words_on(process), "Level 1/10")
-    @windows.push(Window { process, folder: @folder, games: [saved_game()] })
+    @windows.push(TrackedWindow { process, folder: @folder, games: [read_game_file()] })
   }
 }
 
@@ -95,7 +96,7 @@ fn Desktop.test_row(edit self, number: Size, keys: Str) {
     expect is_saved
   }
 
-  if is_saved { window.games.push(saved_game()) }
+  if is_saved { window.games.push(read_game_file()) }
 }
 
 fn Desktop.switch_to(edit self, folder: Int) {

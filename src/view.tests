@@ -10,7 +10,7 @@ import ./keyboard {
 import ./menus { Form, choices_of, form_of }
 import ./pieces { Color, Piece, Row, all_pieces }
 import ./rules { Clause, Joiner, Kind, Rule }
-import ./save_format { SavedGame }
+import ./save_files { contents_for, resumed_from }
 import ./wording
 
 type Player { app: App, session: ui.Session, saving: Saving = :practice }
@@ -953,7 +953,7 @@ table dialog_title(dialog: Dialog) -> Str {
 // Returns the words of the open dialog, or else of the screen. They're sorted, so it doesn't matter
 // which column they're in. It leaves out the bench and the row that's being built, which are drawn
 // differently where there's more room.
-fn words_on(screen: Str, dialog: Dialog?) -> List<Text> {
+fn sorted_words(screen: Str, dialog: Dialog?) -> List<Text> {
   var text = screen.lines().filter(line => not line.contains("││")).join(" ")
   if dialog is some(open) {
     text = inside_box(screen, dialog_title(open))
@@ -979,7 +979,7 @@ fn Player.expect_nothing_is_cut(edit self, keys: Str) {
     whole = whole.replace(fit_lines(whole).join("\n "), fit_on(screen))
   }
 
-  expect words_on(screen, @app.dialog) == words_on(whole, @app.dialog)
+  expect sorted_words(screen, @app.dialog) == sorted_words(whole, @app.dialog)
   expect not screen.replace("a row passes when…", "").contains("…")
   if @app.dialog is none and not @app.game.is_complete() {
     expect_bench_is_readable(screen, @app.game.round.bench)
@@ -1085,9 +1085,7 @@ test "a whole game's scorecard is never cut off" {
 
 // Returns a player who has come back to this game in a new terminal.
 fn Player.resumed(self) -> Player {
-  contents = save_format.encode(SavedGame { workbench: @app.snapshot() })
-  saved = save_format.decode<SavedGame>(contents) else panic("it didn't read back")
-  Player { app: App.resume(saved.workbench), session: ui.Session.new((80, 24)) }
+  Player { app: resumed_from(contents_for(@app)), session: ui.Session.new((80, 24)) }
 }
 
 test "an open round resumes with a welcome, and without its dialog" {
