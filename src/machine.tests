@@ -10,6 +10,7 @@ import ./helpers { peek }
 import ./keyboard { enter, keys_for, tab }
 import ./main
 import ./save_files { game_path, resumed_from }
+import ./screen { unwrapped }
 
 pub const seven = "--new --level 7 --seed 5"
 
@@ -62,7 +63,7 @@ pub fn start_over(arguments: Str = "") -> HostProcess {
 pub fn words_on(window: HostProcess, size: (Size, Size) = (80, 24)) -> Text {
   var pane = tui.Pane.new(size.0, size.1, 0)
   _ = pane.push(window.terminal_output().bytes)
-  pane.frame(0).text().replace("││", " | ").replace("│", " ").words().list().join(" ")
+  unwrapped(pane.frame(0).text().replace("││", " | "))
 }
 
 pub fn press(window: HostProcess, keys: Str) -> Text {

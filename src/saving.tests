@@ -10,6 +10,7 @@ import ./machine {
 }
 import ./main
 import ./save_files { bests_path, game_path }
+import ./screen { desk_on }
 
 test "with no options, the game resumes where it was quit" with scenarios {
   on_a_new_machine(() => {
@@ -155,10 +156,6 @@ test "the desk and the row that's set aside come back, and so does a win" with s
     expect win(third, 0).contains("Score 0, 14 under par Press n")
     expect scores().size == 11 and scores().all(line => line.contains(": none (par"))
   })
-}
-
-fn desk_on(screen: Str) -> Str {
-  screen.cut_text("Experiment").1 else panic("there's no desk")
 }
 
 test "one window has the saved game, and only y starts over" with scenarios {

@@ -1,5 +1,4 @@
 // These tests type at the view, with no terminal, and read its screen.
-import ./app { Dialog }
 import ./bests { Bests }
 import ./english { read_against }
 import ./helpers { every_clause, peek, row_of, rows_of_size, rule_of }
@@ -9,8 +8,12 @@ import ./keyboard {
 }
 import ./menus { Form, choices_of, form_of }
 import ./pieces { Color, Piece, Row, all_pieces }
-import ./rules { Clause, Joiner, Kind, Rule }
+import ./rules { Clause, Joiner, Kind }
 import ./save_files { contents_for, resumed_from }
+import ./screen {
+  bench_height, column, column_with_mark, expect_bench_is_readable, fit_lines, fit_on, rows_in,
+  rows_named, said_of_theory, sorted_words, theory_on, unwrapped, words_above_menu, written,
+}
 import ./wording
 
 type Player { app: App, session: ui.Session, saving: Saving = :practice }
@@ -31,23 +34,6 @@ fn Player.frame_after(edit self, keys: Str) -> tui.Frame {
 
 // Returns the text on the screen after these keys.
 fn Player.press(edit self, keys: Str) -> Text { @frame_after(keys).text() }
-
-// Returns the lines of the passing or the failing column, which it tells apart by their titles.
-fn column(screen: Str, passes: Bool) -> List<Text> {
-  title = if passes { "✓ Passes" } else { "✗ Fails" }
-  other_title = if passes { "✗ Fails" } else { "✓ Passes" }
-  is_first =
-    screen.lines().any(line => line.cut_text(title).1 is some(rest) and rest.contains(other_title))
-  halves = screen.lines().filter(line => line.contains("││")).map(line => line.cut_text("││"))
-  halves
-    .map(
-      ((first, second)) => Text(
-        if is_first { first } else { second else panic("it has a divider") }
-      )
-    )
-    .map(half => half.replace("│", "").words().list().join(" "))
-    .filter(line => not line.is_empty())
-}
 
 test "a round opens with a riddle" {
   var player = Player.new()
@@ -138,14 +124,6 @@ test "any rule can be typed with the menus' keys" (rule: Rule) {
   var player = Player.new()
   _ = player.press("{tab}{keys_for(rule)}")
   expect player.app.editor.theory() == rule and player.app.editor.current() is none
-}
-
-// Returns the three lines of the theory's panel as one sentence, without the names of the forms.
-fn theory_on(screen: Str) -> Text {
-  lines = screen.lines()
-  title = lines.find_where(line => line.contains("Theory:")) else panic("there's no theory")
-  parts = lines[title + 1..title + 4].map(line => Text(line.cut_last(':').1 else line))
-  Text(unwrapped(parts.join(" ")).trim_suffix(" and nothing else matters"))
 }
 
 test "the panel reads out the theory that would be proposed" (rule: Rule) {
@@ -442,14 +420,6 @@ test "a narrow screen shows all of the fine print" {
 
 type Narrow = Int where 60 <= it < 80
 
-// Returns the words inside the theory's panel, above its menu.
-fn words_above_menu(screen: Str) -> Text {
-  (_, some(panel)) = screen.cut_text("a row passes when…") else panic("there's no theory")
-  lines = panel.lines()[1..]
-  menu = lines.find_where(line => line.contains(") ") and not line.contains("(but not both)"))
-  unwrapped(lines[..menu else panic("there's no menu")].join(" ").replace("─", " "))
-}
-
 test "a narrow screen has the same theory and advice as a wide one" (
   clause: Clause,
   columns: Narrow,
@@ -495,12 +465,6 @@ type Notebook {
 fn Notebook.new(game: Game, score: Int) -> Notebook {
   rows = game.round.bench.map(evidence => (evidence.row, Text(" given")))
   Notebook { secret: wording.sentence(peek(game)), rows, score }
-}
-
-fn written(row: Row) -> Text {
-  row
-    .map(piece => "{["R", "B", "Y"][Int(piece.color)]}{["●", "▲", "■"][Int(piece.shape)]}")
-    .join(" ")
 }
 
 fn Notebook.passes(self, row: Row) -> Bool { read_against(@secret, [row])[0] }
@@ -605,8 +569,6 @@ fn expect_notebook_agrees(level: Level, seed: u64, moves: [Move]) {
   }
 }
 
-fn unwrapped(screen: Str) -> Text { screen.replace("│", " ").words().list().join(" ") }
-
 // Starts and ends at the desk for experiments, unless the round ends.
 fn Player.make_move(edit self, move: Move, edit notebook: Notebook) -> (Text, Int?) {
   match move {
@@ -661,13 +623,6 @@ test "the screen agrees with the notebook through every sort of move, on every l
     :propose_the_secret,
     :test_again(0),
   ])
-}
-
-// Returns what the screen says that the player's theory does with the marked row, if anything.
-fn said_of_theory(screen: Str, evidence: Evidence) -> Bool? {
-  if screen.contains("your theory says it passes") { return true }
-  if screen.contains("your theory says it fails") { return false }
-  if screen.contains("your theory now agrees") { evidence.passes } else { none }
 }
 
 test "what's said of a theory is true of the one on the screen" (
@@ -804,20 +759,6 @@ fn is_same_game(a: App, b: App) -> Bool {
     == (b.game.round, b.game.total_score(), b.draft, b.editor, b.desk, b.notice, b.dialog)
 }
 
-// The bench has two lines or more, and each number on it is followed by all of that row's pieces.
-fn expect_bench_is_readable(screen: Str, bench: [Evidence]) {
-  expect bench_height(screen) >= 2
-  for line in column(screen, true) + column(screen, false) {
-    // The scroll bar can touch a line's last piece.
-    words = line.replace("→", "").replace("┃", "").words().list()
-    for at, word in words {
-      number = word.to_int() else continue
-      pieces = words[at + 1..].filter(later => all_pieces.any(piece => later == written([piece])))
-      expect pieces.join(" ").starts_with(written(bench[number - 1].row))
-    }
-  }
-}
-
 test "a key counts only on a screen where the bench can be read" (drawn: AnySize, keys: Presses) {
   set_time_limit(120s)
   var player = Player.new(:two_locks, drawn.size())
@@ -924,45 +865,6 @@ test "a long score cuts nothing off the header or the scorecard" {
 test "a narrow bench marks a counterexample by its cost" {
   var player = Player.new(size: (60, 28))
   expect column(player.press("{tab}211bp"), false) == ["2 R▲ R● B● Y▲ given", "→3 B● (+2)"]
-}
-
-// Returns what's inside the box that has this title.
-fn inside_box(screen: Str, title: Str) -> Text {
-  lines = screen.lines()
-  top = lines.find_where(line => line.contains("╭ {title} ")) else panic("there's no such box")
-  (before, some(after)) = lines[top].cut_text("╭ {title} ") else panic("it's on this line")
-  first = before.char_count()
-  last = first + "╭ {title} {after.cut_text("╮").0}".char_count()
-  var text = ""
-  for line in lines[top + 1..] {
-    chars = line.char_list()
-    if chars[first] == '╰' { break }
-    for char in chars[first..=last] { text.push_char(char) }
-  }
-
-  text
-}
-
-table dialog_title(dialog: Dialog) -> Str {
-  :help       => "Guess the Secret Rule"
-  :give_up    => "Give up and see the secret?"
-  :quit       => "Quit?"
-  :start_over => "Start over?"
-}
-
-// Returns the words of the open dialog, or else of the screen. They're sorted, so it doesn't matter
-// which column they're in. It leaves out the bench and the row that's being built, which are drawn
-// differently where there's more room.
-fn sorted_words(screen: Str, dialog: Dialog?) -> List<Text> {
-  var text = screen.lines().filter(line => not line.contains("││")).join(" ")
-  if dialog is some(open) {
-    text = inside_box(screen, dialog_title(open))
-  } else if text.cut_text("╭ Experiment") is (above, some(panel)) {
-    text = above + (panel.cut_text("Backspace").1 else panic("the desk has lost its keys"))
-  }
-
-  for mark in "│─╭╮╰╯".chars { text = text.replace("{mark}", " ") }
-  text.words().map(word => Text(word)).sorted()
 }
 
 // After these keys, the screen says all that it would in a very large terminal.
@@ -1159,18 +1061,6 @@ test "the help mentions saving, and leaves the warning in sight in the smallest 
 
 const fits = "Your theory fits every row on the bench."
 
-// Returns the line about the theory, as it's wrapped. It runs up to the next panel.
-fn fit_lines(screen: Str) -> List<Text> {
-  lines = screen.lines()
-  first = lines.find_where(
-    line => line.starts_with(" Your theory fits") or line.starts_with(" Your theory gets")
-  ) else return []
-  count = lines[first..].find_where(line => line.starts_with("╭")) else panic("no panel follows")
-  lines[first..first + count].map(line => Text(line.trim()))
-}
-
-fn fit_on(screen: Str) -> Text { fit_lines(screen).join(" ") }
-
 test "the theory desk alone says which rows the theory gets wrong, for free" {
   var player = Player.with_seed(:two_locks, 5)
   opening = player.press("")
@@ -1216,21 +1106,6 @@ test "a long list wraps, and is gone after giving up" {
   expect fit_lines(player.press("{tab}31a"))
     == ["Your theory gets rows 2, 3, 4, 5, 6, 7, 8, 9, 10 and 11", "wrong."]
   expect not player.press("gy").contains("Your theory")
-}
-
-fn bench_height(screen: Str) -> Size { screen.lines().count(line => line.contains("││")) }
-
-// Returns the rows that the line names, and how many more it counts.
-fn rows_named(screen: Str) -> (List<Int>, Int) {
-  line = fit_on(screen)
-  var numbers = line.replace(",", "").words().filter_map(word => word.to_int())
-  more = if line.ends_with(" more wrong.") {
-    numbers.pop() else panic("there's no count")
-  } else {
-    0
-  }
-
-  (numbers, more)
 }
 
 // It works the wrong rows out as a player would, from the bench and the theory's English.
@@ -1286,11 +1161,6 @@ test "the line doesn't pull a bench that has been scrolled back to its marked ro
   for keys in [tab, "221t", "{home}31a", tab] {
     expect column(player.press(keys), false).starts_with(top)
   }
-}
-
-// Returns the numbers of the rows that are in sight in one column.
-fn rows_in(screen: Str, passes: Bool) -> List<Int> {
-  column(screen, passes).join(" ").replace("→", " ").words().filter_map(word => word.to_int())
 }
 
 test "picking a word doesn't pull back a narrow bench, or hide its marked row" {
@@ -1391,11 +1261,6 @@ test "only the marked row can keep a bench from where it was scrolled to" (
       }
     }
   }
-}
-
-// Returns whether the marked row is in the passing column, or none if it isn't in sight.
-fn column_with_mark(screen: Str) -> Bool? {
-  [true, false].first_where(passes => column(screen, passes).any(line => line.contains("→")))
 }
 
 test "the bench above a long list is scrolled as it was, once the terminal is large enough again" {
