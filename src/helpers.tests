@@ -82,3 +82,10 @@ pub fn peek(game: Game) -> Rule {
   spoiled.give_up()
   spoiled.round.revealed_secret() else panic("giving up reveals the secret")
 }
+
+// Returns a theory that's often wrong only about a row that repeats this piece.
+pub fn near_miss(secret: Rule, piece: Piece) -> Rule {
+  :single(clause) = secret else return rule_of(:at(:first, Kind { color: piece.color }))
+  kind = Kind { color: piece.color, shape: piece.shape }
+  :joined(clause, :just_one, Clause { phrase: :count(:at_least, 3, kind) })
+}

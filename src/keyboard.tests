@@ -26,6 +26,13 @@ pub const wheel_up_on_fails = "\x1b[<64;45;5M"
 // Each number picks one of the keys that a test lists.
 pub type Presses = List<u8> where it.size <= 30
 
+// These reach both desks, every dialog and the end of a round.
+const assorted_keys: List<Text> = ["1", "2", "5", "9", "12345{enter}", enter, backspace, "r", tab]
+  + [up, down, left, right, "p", "g", "gy", "n", "q", "?", escape]
+  + [page_up, page_down, wheel_down_on_passes]
+
+pub fn assorted_key(number: u8) -> Text { assorted_keys[number % assorted_keys.size] }
+
 // This is worked out apart from the keypad's code, which it checks.
 pub fn row_keys(row: [Piece]) -> Text {
   row.map(piece => "{3 * Int(piece.color) + Int(piece.shape) + 1}").join("")

@@ -1,39 +1,21 @@
 // These tests type at the view, with no terminal, and read its screen.
 import ./bests { Bests }
 import ./english { read_against }
-import ./helpers { every_clause, peek, row_of, rows_of_size, rule_of }
+import ./helpers { every_clause, near_miss, peek, row_of, rows_of_size, rule_of }
 import ./keyboard {
-  Presses, backspace, down, end, enter, escape, home, keys_for, left, page_down, page_up, right,
-  row_keys, tab, to_experiment, to_theory, up, wheel_down_on_passes, wheel_up_on_fails,
+  Presses, assorted_key, backspace, down, end, enter, escape, home, keys_for, left, page_down,
+  page_up, right, row_keys, tab, to_experiment, to_theory, up, wheel_up_on_fails,
 }
 import ./menus { Form, choices_of, form_of }
 import ./pieces { Color, Piece, Row, all_pieces }
+import ./player { Player }
 import ./rules { Clause, Joiner, Kind }
 import ./save_files { contents_for, resumed_from }
 import ./screen {
   bench_height, column, column_with_mark, expect_bench_is_readable, fit_lines, fit_on, rows_in,
-  rows_named, said_of_theory, sorted_words, theory_on, unwrapped, words_above_menu, written,
+  rows_named, said_of_theory, theory_on, unwrapped, words_above_menu, written,
 }
 import ./wording
-
-type Player { app: App, session: ui.Session, saving: Saving = :practice }
-
-// On the default level, the secret is that the second piece is a triangle.
-fn Player.new(level: Level = :places, size: (Int, Int) = (80, 24)) -> Player {
-  Player.with_seed(level, 1, size)
-}
-
-fn Player.with_seed(level: Level, seed: u64, size: (Int, Int) = (80, 24)) -> Player {
-  Player { app: App.new(level, seed), session: ui.Session.new(size) }
-}
-
-fn Player.frame_after(edit self, keys: Str) -> tui.Frame {
-  @session.send_keys(keys)
-  @session.render((edit provider) => with ui.View = edit provider { show(edit @app, @saving) })
-}
-
-// Returns the text on the screen after these keys.
-fn Player.press(edit self, keys: Str) -> Text { @frame_after(keys).text() }
 
 test "a round opens with a riddle" {
   var player = Player.new()
@@ -244,13 +226,6 @@ test "the help fits on the screen, and closes" {
   screen = player.press("?")
   expect screen.contains("A secret rule sorts rows") and screen.contains("Esc close")
   expect player.press(escape) == before
-}
-
-// Tests different rows of five pieces, of which a third pass.
-fn Player.fill_bench(edit self, count: Size) -> Text {
-  var keys = ""
-  for n in 0..count { keys.add("{n / 9 % 9 + 1}{n % 9 + 1}{n / 81 + 1}11{enter}") }
-  @press(keys)
 }
 
 test "a column that overflows puts its rows side by side" {
@@ -534,13 +509,6 @@ type Move =
 
 type Moves = List<Move> where it.size <= 20
 
-// Returns a theory that's often wrong only about a row that repeats this piece.
-fn near_miss(secret: Rule, piece: Piece) -> Rule {
-  :single(clause) = secret else return rule_of(:at(:first, Kind { color: piece.color }))
-  kind = Kind { color: piece.color, shape: piece.shape }
-  :joined(clause, :just_one, Clause { phrase: :count(:at_least, 3, kind) })
-}
-
 // Plays the moves, and compares the screen with the notebook after each.
 fn expect_notebook_agrees(level: Level, seed: u64, moves: [Move]) {
   var player = Player.with_seed(level, seed, (100, 50))
@@ -687,13 +655,6 @@ test "nothing on the screen depends on the secret, except through the bench" {
   }
 }
 
-// Returns the text on a screen of this size, after these keys. They arrive with the resize, before
-// anything has been drawn at the new size.
-fn Player.resize(edit self, size: (Int, Int), keys: Str = "") -> Text {
-  @session.resize(size)
-  @press(keys)
-}
-
 fn refusal(size: (Int, Int)) -> Text {
   "This terminal is {size.0} by {size.1}. The game needs 80 by 20, or 60 by 28. Make it larger, or press Ctrl-C to quit."
 }
@@ -746,13 +707,6 @@ fn is_too_small(size: (Int, Int)) -> Bool {
   (columns, lines) = size
   columns < 60 or lines < 20 or (columns < 80 and lines < 28)
 }
-
-// These reach both desks, every dialog and the end of a round.
-const assorted_keys: List<Text> = ["1", "2", "5", "9", "12345{enter}", enter, backspace, "r", tab]
-  + [up, down, left, right, "p", "g", "gy", "n", "q", "?", escape]
-  + [page_up, page_down, wheel_down_on_passes]
-
-fn assorted_key(number: u8) -> Text { assorted_keys[number % assorted_keys.size] }
 
 fn is_same_game(a: App, b: App) -> Bool {
   (a.game.round, a.game.total_score(), a.draft, a.editor, a.desk, a.notice, a.dialog)
@@ -823,23 +777,6 @@ test "a game goes on as if its terminal had never been too small" (steps: Steps)
   }
 }
 
-// Wins the open round, and every level after it.
-fn Player.win_the_rest(edit self) -> Text {
-  loop {
-    screen = @press("{tab}{keys_for(peek(@app.game))}p")
-    if @app.game.is_complete() { return screen }
-    _ = @press("n")
-  }
-}
-
-// Adds 5 to the score each time, faster than the keys would.
-fn Player.give_up_often(edit self, times: Size) {
-  for _ in 0..times {
-    @app.give_up()
-    @app.start_next_round()
-  }
-}
-
 test "the scorecard and the last secret are whole in the smallest terminals" {
   set_time_limit(120s)
   var player = Player.with_seed(:roll_call, 5, each((80, 20), (60, 28)))
@@ -865,27 +802,6 @@ test "a long score cuts nothing off the header or the scorecard" {
 test "a narrow bench marks a counterexample by its cost" {
   var player = Player.new(size: (60, 28))
   expect column(player.press("{tab}211bp"), false) == ["2 R▲ R● B● Y▲ given", "→3 B● (+2)"]
-}
-
-// After these keys, the screen says all that it would in a very large terminal.
-fn Player.expect_nothing_is_cut(edit self, keys: Str) {
-  screen = @press(keys)
-  var roomy = Player { app: @app, session: ui.Session.new((160, 40)), saving: @saving }
-  var whole = roomy.press("")
-  if @app.dialog is none and fit_on(screen).ends_with(" more wrong.") {
-    // The list of wrong rows may count its last ones, once the bench has no more lines to give.
-    ((named, more), (wrong, _)) = (rows_named(screen), rows_named(whole))
-    expect bench_height(screen) == 2
-      and wrong.starts_with(named)
-      and named.size + more == wrong.size
-    whole = whole.replace(fit_lines(whole).join("\n "), fit_on(screen))
-  }
-
-  expect sorted_words(screen, @app.dialog) == sorted_words(whole, @app.dialog)
-  expect not screen.replace("a row passes when…", "").contains("…")
-  if @app.dialog is none and not @app.game.is_complete() {
-    expect_bench_is_readable(screen, @app.game.round.bench)
-  }
 }
 
 type Play = press(u8) | type_theory(Rule) | nearly_win(Piece) | win | fill_the_bench
