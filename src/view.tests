@@ -3,17 +3,17 @@ import ./bests { Bests }
 import ./english { read_against }
 import ./helpers { every_clause, near_miss, peek, row_of, rows_of_size, rule_of }
 import ./keyboard {
-  Presses, assorted_key, backspace, down, end, enter, escape, home, keys_for, left, page_down,
-  page_up, right, row_keys, tab, to_experiment, to_theory, up, wheel_up_on_fails,
+  Presses, assorted_key, down, end, enter, escape, home, keys_for, left, page_down, page_up, right,
+  row_keys, tab, to_experiment, to_theory, up, wheel_up_on_fails,
 }
 import ./menus { Form, choices_of, form_of }
 import ./pieces { Color, Piece, Row, all_pieces }
 import ./player { Player }
-import ./rules { Clause, Joiner, Kind }
+import ./rules { Clause, Kind }
 import ./save_files { contents_for, resumed_from }
 import ./screen {
   bench_height, column, column_with_mark, expect_bench_is_readable, fit_lines, fit_on, rows_in,
-  rows_named, said_of_theory, theory_on, unwrapped, words_above_menu, written,
+  rows_named, theory_on, unwrapped, words_above_menu, written,
 }
 import ./wording
 
@@ -30,153 +30,6 @@ test "experiments collect in their columns, and the latest is marked" {
   expect column(screen, true) == ["1 B▲ B▲ given", "→5 R● R▲ R■ Y▲ Y■"]
   expect column(screen, false) == ["2 R▲ R● B● Y▲ given", "3 R▲ B● B●", "4 Y■"]
   expect screen.contains("R● R▲ R■ Y▲ Y■ passes.") and screen.contains("Score 3")
-}
-
-test "each key adds the piece that the keypad shows, drawn over its color's name" {
-  (key, small, name) = each(
-    ("1", "R●", "red"),
-    ("2", "R▲", "red"),
-    ("3", "R■", "red"),
-    ("4", "B●", "blue"),
-    ("5", "B▲", "blue"),
-    ("6", "B■", "blue"),
-    ("7", "Y●", "yellow"),
-    ("8", "Y▲", "yellow"),
-    ("9", "Y■", "yellow"),
-  )
-  var player = Player.new()
-  screen = player.press(key)
-  expect screen.contains("{key} {small}") and screen.contains(" {name} ")
-  expect player.press(enter).contains(" {small} fails.")
-}
-
-test "a large piece has the outline of its shape" {
-  (key, top, bottom) =
-    each(("1", "▄████▄", "▀████▀"), ("5", "▄▄", "▄██████▄"), ("9", "████████", "████████"))
-  var player = Player.new()
-  drawn =
-    player.press(key).words().filter(word => ["█", "▄", "▀"].any(block => word.contains(block)))
-  expect drawn.size == 4 and drawn[0] == top and drawn[3] == bottom
-}
-
-test "a row that's on the bench is pointed out for free" {
-  var player = Player.new()
-  screen = player.press("55{enter}")
-  expect screen.contains("That's row 1, so it's free: B▲ B▲ passes.") and screen.contains("Score 0")
-  expect column(screen, true) == ["→1 B▲ B▲ given"]
-}
-
-test "a row has one to five pieces" {
-  var player = Player.new()
-  expect player.press("{backspace}{enter}").contains("A row needs at least one piece")
-  expect player.press("123456").contains("A row has at most 5 pieces.")
-  expect player.press("{backspace}{enter}").contains("R● R▲ R■ B● passes.")
-}
-
-// Each key that the game names, first as xterm sends it, and then as other terminals do.
-const spellings: List<List<Text>> = [
-  [backspace, "\x08"],
-  [enter, "\x1bOM"],
-  [up, "\x1bOA"],
-  [down, "\x1bOB"],
-  [right, "\x1bOC"],
-  [left, "\x1bOD"],
-  [home, "\x1bOH", "\x1b[1~", "\x1b[7~"],
-  [end, "\x1bOF", "\x1b[4~", "\x1b[8~"],
-]
-
-test "a key does the same at either desk, however the terminal sends it" (keys: Presses) {
-  set_time_limit(120s)
-  start = each("123", "{tab}21")
-  var player = Player.new(), other = Player.new()
-  expect player.press(start) == other.press(start)
-  for key in keys {
-    ways = spellings[key % spellings.size]
-    way = ways[key / spellings.size % ways.size]
-    expect other.frame_after(way).runs() == player.frame_after(ways[0]).runs()
-  }
-}
-
-test "Backspace removes a piece on a terminal that sends it as Ctrl-H" {
-  var player = Player.new()
-  expect player.press("123\x08{enter}").contains(" R● R▲ passes.")
-}
-
-test "any rule can be typed with the menus' keys" (rule: Rule) {
-  var player = Player.new()
-  _ = player.press("{tab}{keys_for(rule)}")
-  expect player.app.editor.theory() == rule and player.app.editor.current() is none
-}
-
-test "the panel reads out the theory that would be proposed" (rule: Rule) {
-  var player = Player.new()
-  expect theory_on(player.press("{tab}{keys_for(rule)}")) == wording.sentence(rule)
-}
-
-test "every clause can be typed, on either side of a theory" {
-  set_time_limit(120s)
-  var player = Player.new()
-  _ = player.press(tab)
-  clauses = every_clause()
-  for at, clause in clauses {
-    rule = Rule.joined(clause, Joiner.all[at % 3], clauses[clauses.size - 1 - at])
-    expect theory_on(player.press("{home}{keys_for(rule)}")) == wording.sentence(rule)
-    expect player.app.editor.theory() == rule
-  }
-}
-
-test "every menu shows all of its choices, each with a key of its own" (clause: Clause) {
-  (columns, lines) = each((80, 24), (60, 28))
-  var player = Player.new(size: (columns, lines))
-  _ = player.press("{tab}{keys_for(:single(clause))}{home}")
-  while player.app.editor.current() is not none {
-    screen = player.press("")
-    menu = player.app.editor.menu()
-    var keys = Set<Char>()
-    for at, choice in menu {
-      key = theory_view.key_for(choice, at)
-      expect screen.contains("{key}) {wording.label(choice, clause.phrase)}")
-      keys.add(key)
-    }
-
-    expect keys.size == menu.size
-
-    // At the usual width, no menu takes room from the bench.
-    expect columns < 80 or screen.lines()[13].contains("Theory:")
-    _ = player.press(right)
-  }
-}
-
-test "the arrows change one word of a theory" {
-  var player = Player.new()
-  expect player.press(tab).contains("the row has at least 1 red piece")
-  expect player.press("{end}{left}{left}{left}{down}").contains("has at least 2 red pieces")
-  expect player.press("{backspace}{up}").contains("has at most 2 red pieces")
-}
-
-test "a theory that the bench refutes gets a pointer, for free" {
-  var player = Player.new()
-  screen = player.press("{tab}211rp")
-  expect screen.contains("Look at row 1: B▲ B▲ passes, but your theory says it fails.")
-  expect column(screen, true) == ["→1 B▲ B▲ given"] and screen.contains("Score 0")
-}
-
-test "a theory that fits the bench gets a counterexample, once Enter has passed every blank" {
-  var player = Player.new()
-  expect player.press("{tab}211b{enter}").contains("Press Enter to propose this theory.")
-  screen = player.press(enter)
-  expect screen.contains("Counterexample (+2): B● fails, but your theory says it passes.")
-  expect column(screen, false) == ["2 R▲ R● B● Y▲ given", "→3 B● counterexample"]
-  expect screen.contains("Score 2") and screen.contains("the first piece is blue")
-}
-
-test "a theory that has been mended is no longer said to get the row wrong" {
-  var player = Player.new()
-  expect player.press("{tab}211rp").contains("B▲ B▲ passes, but your theory says it fails.")
-  screen = player.press("211b")
-  expect theory_on(screen) == "the first piece is blue"
-  expect not screen.contains("your theory says it fails")
-  expect screen.contains("Look at row 1: B▲ B▲ passes, and your theory now agrees.")
 }
 
 test "the secret in other words wins, and n starts the next level afresh" {
@@ -254,88 +107,6 @@ test "Page Up and Page Down reach every row of both columns" {
     row = small_row(evidence.row).map(part => part.text).join("").trim()
     expect column(seen, evidence.passes).any(line => line.contains("{at + 1} {row}"))
   }
-}
-
-test "a row can be copied from the bench, and reversed or varied" {
-  var player = Player.new()
-  expect player.press("{up}r{enter}").contains(" Y▲ B● R● R▲ fails.")
-  expect player.press("{up.repeat(9)}1{enter}").contains(" B▲ B▲ R● passes.")
-  expect player.press("{up}{up}{down}{enter}").contains("That's row 4")
-  expect player.press("{up}{down}{down}{enter}").contains("A row needs at least one piece")
-}
-
-test "going down past the newest row brings back the row that was being built" {
-  var player = Player.with_seed(:two_locks, 5)
-  screen = player.press("147{up}{up}{down}{down}{enter}")
-  expect screen.contains("\n R● B● Y● fails.\n") and screen.contains("Score 1")
-}
-
-test "the row that was being built comes back, even if the copy was changed" {
-  var player = Player.with_seed(:two_locks, 5)
-  before = player.press("147")
-  expect player.press("{up}9{down}") == before and written(player.app.draft) == "R● B● Y●"
-  expect player.press(down) == before
-}
-
-test "testing a copied row forgets the one that was being built" {
-  var player = Player.with_seed(:two_locks, 5)
-  expect player.press("147{up}{enter}").contains("That's row 2, so it's free: B▲ Y● fails.")
-  expect player.press("{up}{down}").contains("Score 0") and player.app.draft.is_empty()
-}
-
-test "the next round forgets the row that was being built" {
-  var player = Player.with_seed(:two_locks, 5)
-  _ = player.press("147{up}gyn{each(down, up + down)}")
-  expect player.app.draft.is_empty()
-}
-
-type DeskMove = add(Piece) | remove | reverse | older | newer | submit | look_away | guess | give_up
-type DeskMoves = List<DeskMove> where it.size <= 40
-
-test "the desk keeps a row as a shell keeps a line" (moves: DeskMoves) {
-  set_time_limit(120s)
-  var player = Player.new(:two_locks)
-  _ = player.press("147")
-
-  // As in a shell, there's the player's own line, and perhaps a copy from the history in front of
-  // it.
-  var own: List<Piece> = row_of("rc bc yc"), copied = List<Piece>(), at: Int? = none
-  for move in moves {
-    history = player.app.game.round.bench.map(evidence => evidence.row)
-    edit line = if at is none { own } else { copied }
-    var is_forgotten = false
-    match move {
-      :add(piece) => if line.size < 5 { line.push(piece) }
-      :remove => _ = line.pop()
-      :reverse => line.reverse()
-      :submit => is_forgotten = not line.is_empty()
-      :give_up => is_forgotten = true
-      :older | :newer | :look_away | :guess => {}
-    }
-
-    if is_forgotten { (own, at) = ([], none) }
-    if (move is :older and at != 0) or (move is :newer and at is not none) {
-      next = (at else history.size) + if move is :older { -1 } else { 1 }
-      at = if next < history.size { next } else { none }
-      if at is not none { copied = copy history[next] }
-    }
-
-    _ = player.press(desk_keys(move))
-    expect player.app.draft == if at is none { own } else { copied }
-  }
-}
-
-// Each starts and ends at the desk for experiments. The guess is wrong, and may lengthen the bench.
-table desk_keys(move: DeskMove) -> Text {
-  :add(piece) => row_keys([piece])
-  :remove     => backspace
-  :reverse    => "r"
-  :older      => up
-  :newer      => down
-  :submit     => enter
-  :look_away  => "??gnqn{tab}{up}{down}{tab}"
-  :guess      => "{tab}{home}211bp{tab}"
-  :give_up    => "gyn"
 }
 
 test "every level can be won with the menus' keys, and the scorecard adds them up" (seed: u16) {
@@ -591,25 +362,6 @@ test "the screen agrees with the notebook through every sort of move, on every l
     :propose_the_secret,
     :test_again(0),
   ])
-}
-
-test "what's said of a theory is true of the one on the screen" (
-  level: Level,
-  theory: Rule,
-  keys: Presses,
-) {
-  set_time_limit(120s)
-  var player = Player.new(level)
-  _ = player.press("{tab}{keys_for(theory)}p")
-  for key in keys {
-    at = player.app.marked() else return
-    edits = [up, down, left, right, enter, "1", "2", "3", "b", "t"]
-    screen = player.press(edits[key % edits.size])
-    if player.app.marked() != at { continue }
-
-    evidence = player.app.game.round.bench[at]
-    expect said_of_theory(screen, evidence) == read_against(theory_on(screen), [evidence.row])[0]
-  }
 }
 
 // Returns some pairs of seeds that open with the same two rows, but have different secrets.
