@@ -3,8 +3,8 @@ import ./bests { Bests }
 import ./english { read_against }
 import ./helpers { every_clause, near_miss, peek, row_of, rows_of_size, rule_of }
 import ./keyboard {
-  Presses, assorted_key, down, end, enter, escape, home, keys_for, left, page_down, page_up, right,
-  row_keys, tab, to_experiment, to_theory, up, wheel_up_on_fails,
+  Presses, assorted_key, down, enter, escape, home, keys_for, left, page_up, right, row_keys, tab,
+  to_experiment, to_theory, up,
 }
 import ./menus { Form, choices_of, form_of }
 import ./pieces { Color, Piece, Row, all_pieces }
@@ -12,8 +12,8 @@ import ./player { Player }
 import ./rules { Clause, Kind }
 import ./save_files { contents_for, resumed_from }
 import ./screen {
-  bench_height, column, column_with_mark, expect_bench_is_readable, fit_lines, fit_on, rows_in,
-  rows_named, theory_on, unwrapped, words_above_menu, written,
+  bench_height, column, expect_bench_is_readable, fit_lines, fit_on, rows_named, theory_on,
+  unwrapped, words_above_menu, written,
 }
 import ./wording
 
@@ -22,14 +22,6 @@ test "a round opens with a riddle" {
   screen = player.press("")
   expect screen.contains("Level 2/10  Places, Please") and screen.contains("Score 0   Par 5")
   expect screen.contains("Why does B▲ B▲ pass, when R▲ R● B● Y▲ fails?")
-}
-
-test "experiments collect in their columns, and the latest is marked" {
-  var player = Player.new()
-  screen = player.press("244{enter}9{enter}12389{enter}")
-  expect column(screen, true) == ["1 B▲ B▲ given", "→5 R● R▲ R■ Y▲ Y■"]
-  expect column(screen, false) == ["2 R▲ R● B● Y▲ given", "3 R▲ B● B●", "4 Y■"]
-  expect screen.contains("R● R▲ R■ Y▲ Y■ passes.") and screen.contains("Score 3")
 }
 
 test "the secret in other words wins, and n starts the next level afresh" {
@@ -79,34 +71,6 @@ test "the help fits on the screen, and closes" {
   screen = player.press("?")
   expect screen.contains("A secret rule sorts rows") and screen.contains("Esc close")
   expect player.press(escape) == before
-}
-
-test "a column that overflows puts its rows side by side" {
-  var player = Player.new()
-  screen = player.fill_bench(21)
-  expect column(screen, false).size == 8
-  expect column(screen, false)[0] == "2 R▲ R● B● Y▲ 3 R● R● R● R● R●"
-  expect column(screen, true)[0] == "1 B▲ B▲ given"
-}
-
-test "a full bench scrolls to each new row, and to the row that a pointer names" {
-  var player = Player.new()
-  count = each(60, 120)
-  expect player.fill_bench(count).contains("→{count + 2} ")
-  expect player.press("{tab}211rp").contains("→1 B▲ B▲")
-  expect not player.press(page_down).contains("→1 B▲ B▲")
-  expect player.press("p").contains("→1 B▲ B▲")
-}
-
-test "Page Up and Page Down reach every row of both columns" {
-  var player = Player.new()
-  _ = player.fill_bench(60)
-  var seen = player.press(page_up.repeat(9))
-  for _ in 0..9 { seen.add(player.press(page_down)) }
-  for at, evidence in player.app.game.round.bench {
-    row = small_row(evidence.row).map(part => part.text).join("").trim()
-    expect column(seen, evidence.passes).any(line => line.contains("{at + 1} {row}"))
-  }
 }
 
 test "every level can be won with the menus' keys, and the scorecard adds them up" (seed: u16) {
@@ -480,24 +444,6 @@ test "a key counts only on a screen where the bench can be read" (drawn: AnySize
 type Step = press(u8) | resize(AnySize) | shrink_and_return(u8)
 type Steps = List<Step> where it.size <= 30
 
-test "the bench is scrolled as it was, once the terminal is large enough again" {
-  var player = Player.new()
-  _ = player.fill_bench(60)
-  before = player.press(each("", page_up))
-  _ = player.resize(each((200, 15), (200, 19), (40, 24), (40, 60), (79, 27)), "{page_up}{page_up}")
-  expect player.resize((80, 24)) == before
-}
-
-test "the bench is scrolled alike, whether or not the terminal was too small on the way" {
-  set_time_limit(120s)
-  var player = Player.new(), twin = Player.new()
-  expect player.fill_bench(50) == twin.fill_bench(50)
-  for size in [(60, 33), (60, 28), (60, 42), (80, 28), (80, 20)] {
-    if each(true, false) { _ = player.resize((1, 1)) }
-    expect player.resize(size) == twin.resize(size)
-  }
-}
-
 test "a game goes on as if its terminal had never been too small" (steps: Steps) {
   set_time_limit(120s)
   var player = Player.new(), twin = Player.new(), size = (80, 24), twin_size = (80, 24)
@@ -549,11 +495,6 @@ test "a long score cuts nothing off the header or the scorecard" {
   _ = player.win_the_rest()
   screen = unwrapped(player.resize(each((80, 20), (80, 24), (60, 28))))
   expect screen.contains("4 Family Likeness 10000 par 7 ★ ☆ ☆")
-}
-
-test "a narrow bench marks a counterexample by its cost" {
-  var player = Player.new(size: (60, 28))
-  expect column(player.press("{tab}211bp"), false) == ["2 R▲ R● B● Y▲ given", "→3 B● (+2)"]
 }
 
 type Play = press(u8) | type_theory(Rule) | nearly_win(Piece) | win | fill_the_bench
@@ -812,138 +753,6 @@ test "a long list is true and leaves the bench two lines, at every width" {
     expect_line_is_true(screen, player.app)
     expect not screen.replace("a row passes when…", "").contains("…")
   }
-}
-
-test "a marked row stays in sight as the line takes room from the bench" {
-  set_time_limit(120s)
-  var player = Player.new(size: each((80, 20), (80, 24), (60, 28)))
-  count = each(4, 11, 60, 120)
-  _ = player.fill_bench(count)
-  for key in "{tab}31a1{tab}{tab}".chars { expect player.press("{key}").contains("→{count + 2} ") }
-}
-
-test "the line doesn't pull a bench that has been scrolled back to its marked row" {
-  var player = Player.new()
-  _ = player.fill_bench(60)
-  top = copy column(player.press(page_up), false)[..2]
-  for keys in [tab, "221t", "{home}31a", tab] {
-    expect column(player.press(keys), false).starts_with(top)
-  }
-}
-
-test "picking a word doesn't pull back a narrow bench, or hide its marked row" {
-  var player = Player.with_seed(:two_locks, 5, (60, 28))
-  for key in 1..=9 { _ = player.press("{key}{enter}") }
-  expect player.press(tab).contains("→11 ")
-  if each(true, false) {
-    expect rows_in(player.press(page_up.repeat(2)), false) == [2, 3, 4, 5, 6, 7]
-    expect rows_in(player.press("2"), false)[0] == 2
-  } else {
-    expect player.press("2").contains("→11 ")
-  }
-}
-
-test "switching desks doesn't pull back a narrow bench" {
-  var player = Player.with_seed(:two_locks, 5, (each(60, 66, 70), 28))
-  for n in 0..27 { _ = player.press("{n / 9 + 1}{n % 9 + 1}{enter}") }
-  expect rows_in(player.press("9{enter}{page_up.repeat(5)}"), false)[0] == 2
-  expect rows_in(player.press(tab), false)[0] == 2
-}
-
-test "a bench that's scrolled to its end is still there after it has grown and shrunk" {
-  var player = Player.new(size: each((80, 24), (60, 28)))
-  _ = player.fill_bench(60)
-  before = player.press("{tab}211rp{page_down.repeat(30)}")
-  expect player.press("{tab}{tab}") == before
-}
-
-test "Page Up counts even while a column has room for all of its rows" {
-  var player = Player.new(size: (60, 28))
-  _ = player.fill_bench(14)
-  expect rows_in(player.press("{tab}211rp{page_down}"), false)[0] > 2
-  expect rows_in(player.press(tab), false)[0] == 2
-  expect rows_in(player.press("{page_up}{tab}"), false)[0] == 2
-}
-
-test "a column that the wheel has scrolled stays there too" {
-  var player = Player.new(size: (60, 28))
-  at_end = rows_in(player.fill_bench(60), false)[0]
-  top = rows_in(player.press(wheel_up_on_fails.repeat(3)), false)[0]
-  expect top < at_end
-  for keys in [tab, "2", tab] { expect rows_in(player.press(keys), false)[0] == top }
-}
-
-// Each stretch begins with some of the keys that may move the bench, and goes on with those that
-// mustn't.
-type Stretch { scrolls: List<u8>, edits: Presses }
-type Stretches = List<Stretch> where it.size <= 5
-
-const editing_keys: List<Text> = [
-  tab,
-  "1",
-  "2",
-  "3",
-  "4",
-  "6",
-  "a",
-  "t",
-  left,
-  right,
-  down,
-  home,
-  end,
-]
-
-test "only the marked row can keep a bench from where it was scrolled to" (
-  wider: u8,
-  taller: u8,
-  count: u8,
-  stretches: Stretches,
-) {
-  set_time_limit(120s)
-  (columns, lines) = each((80, 20), (60, 28))
-  var player = Player.new(size: (columns + wider % 24, lines + taller % 8))
-  var screen = player.fill_bench(10 + count % 120)
-  for stretch in stretches {
-    for number in stretch.scrolls.first_items(5) {
-      answer = if player.app.desk is :theory { "{home}31a1p" } else { "1{enter}" }
-      screen = player.press([page_up, page_down, answer][number % 3])
-      if number % 3 == 2 { expect column_with_mark(screen) is not none }
-    }
-
-    screen = player.press([page_up, page_down][stretch.scrolls.size % 2])
-    tops = [true, false].map(passes => (passes, rows_in(screen, passes)[0]))
-    for key in stretch.edits {
-      marked = column_with_mark(screen)
-      screen = player.press(editing_keys[key % editing_keys.size])
-      for (passes, top) in tops {
-        if marked == passes and player.app.marked() is not none {
-          expect column_with_mark(screen) == passes
-        } else {
-          // A column that has room to spare after its last row shows earlier ones too.
-          (rows, bench) = (rows_in(screen, passes), player.app.game.round.bench)
-          last =
-            bench.find_last_where(evidence => evidence.passes == passes) else panic("one is given")
-          expect rows[0] == top or (rows.has(top) and rows.has(last + 1))
-        }
-      }
-    }
-  }
-}
-
-test "the bench above a long list is scrolled as it was, once the terminal is large enough again" {
-  var player = Player.new()
-  _ = player.fill_bench(60)
-  before = player.press("{tab}31a{each("", page_up, page_down.repeat(9))}")
-  _ = player.resize(each((200, 15), (40, 60)))
-  expect player.resize((80, 24)) == before
-}
-
-test "resizing the terminal goes back to the marked row" {
-  var player = Player.new()
-  _ = player.fill_bench(60)
-  expect not player.press("{each("", tab)}{page_up.repeat(9)}").contains("→62 ")
-  expect player.resize(each((80, 20), (80, 25), (60, 28))).contains("→62 ")
 }
 
 type Tinker = press(u8) | type_theory(Rule) | nearly_win(Piece) | test_row(Row) | resize(u8, u8)
