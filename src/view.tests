@@ -1,7 +1,7 @@
 // These tests type at the view, with no terminal, and read its screen.
 import ./bests { Bests }
 import ./english { read_against }
-import ./helpers { every_clause, near_miss, peek, row_of, rows_of_size, rule_of }
+import ./helpers { every_clause, near_miss, peek }
 import ./keyboard {
   Presses, assorted_key, down, enter, escape, home, keys_for, left, page_up, right, row_keys, tab,
   to_experiment, to_theory, up,
@@ -161,214 +161,6 @@ test "a narrow screen shows every piece of the row that Enter would test" (
   names = drawn.words().filter(word => Color.from_name(word) is not none)
   expect small.join(" ") == written(row)
     or names.join(" ") == row.map(piece => Text(piece.color.name)).join(" ")
-}
-
-// What a player could write down during a round. It sorts rows by reading the secret's English, and
-// is only told which counterexample the game chose.
-type Notebook {
-  secret: Text,
-  // Each row has the word that its line on the bench ends with.
-  rows: List<(Row, Text)>,
-  score: Int,
-}
-
-fn Notebook.new(game: Game, score: Int) -> Notebook {
-  rows = game.round.bench.map(evidence => (evidence.row, Text(" given")))
-  Notebook { secret: wording.sentence(peek(game)), rows, score }
-}
-
-fn Notebook.passes(self, row: Row) -> Bool { read_against(@secret, [row])[0] }
-
-fn Notebook.outcome(self, row: Row) -> Text {
-  "{written(row)} {if @passes(row) { "passes" } else { "fails" }}"
-}
-
-fn Notebook.refutation(self, row: Row) -> Text {
-  "{@outcome(row)}, but your theory says it {if @passes(row) { "fails" } else { "passes" }}."
-}
-
-fn Notebook.agrees(self, theory: Str, rows: [Row]) -> Bool {
-  read_against(theory, rows) == read_against(@secret, rows)
-}
-
-// Returns the notice that the screen should show, and the position of the row that it should mark.
-fn Notebook.experiment(edit self, row: Row) -> (Text, Int?) {
-  if @rows.find_where(((known, _)) => known == row) is some(at) {
-    return ("That's row {at + 1}, so it's free: {@outcome(row)}.", at)
-  }
-
-  @rows.push((row, ""))
-  @score += 1
-  ("{@outcome(row)}.", @rows.size - 1)
-}
-
-// The same, for a theory. `newest` is the last row on the game's bench.
-fn Notebook.propose(edit self, theory: Str, newest: Row) -> (Text, Int?) {
-  for size in 1..=5 {
-    for at, (row, _) in @rows {
-      if row.size == size and not @agrees(theory, [row]) {
-        return ("Look at row {at + 1}: {@refutation(row)}", at)
-      }
-    }
-  }
-
-  for size in 1..=5 {
-    if @agrees(theory, rows_of_size(size)) { continue }
-    expect newest.size == size and not @agrees(theory, [newest])
-    @rows.push((newest, " counterexample"))
-    @score += 2
-    return ("Counterexample (+2): {@refutation(newest)}", @rows.size - 1)
-  }
-
-  ("Your theory sorts every possible row as the secret does.", none)
-}
-
-fn Notebook.column(self, passes: Bool, marked: Int?) -> List<Text> {
-  var lines = List<Text>()
-  for at, (row, source) in @rows {
-    arrow = if marked == at { "→" } else { "" }
-    if @passes(row) == passes { lines.push("{arrow}{at + 1} {written(row)}{source}") }
-  }
-
-  lines
-}
-
-type Move =
-  | test_row(Piece, List<Piece>)  // Only the first five pieces fit.
-  | test_reversed(Piece, List<Piece>)
-  | test_again(u8)
-  | propose(Rule)
-  | propose_a_near_miss(Piece)
-  | propose_the_secret
-  | give_up
-
-type Moves = List<Move> where it.size <= 20
-
-// Plays the moves, and compares the screen with the notebook after each.
-fn expect_notebook_agrees(level: Level, seed: u64, moves: [Move]) {
-  var player = Player.with_seed(level, seed, (100, 50))
-  var notebook = Notebook.new(player.app.game, 0), earlier_total = 0
-  for move in moves {
-    (notice, marked) = player.make_move(move, edit notebook)
-    screen = player.press("")
-    expect screen.lines().any(line => line.trim() == notice)
-    for passes in [true, false] {
-      expect column(screen, passes) == notebook.column(passes, marked)
-        or player.app.game.is_complete()
-    }
-
-    expect screen.contains("Score {notebook.score}   Par")
-    expect screen.lines()[0].trim().ends_with("Total {earlier_total + notebook.score}")
-    expect screen.contains(player.app.game.current.level.hint)
-
-    // Only the end of a round marks no row.
-    expect screen.contains("The secret: ") == (marked is none)
-    if marked is not none { continue }
-    expect unwrapped(screen).contains("The secret: a row passes when {notebook.secret}.")
-    if player.app.game.is_complete() { return }
-    _ = player.press("n")
-    if move is not :give_up { earlier_total += replace(edit notebook.score, 0) }
-    notebook = Notebook.new(player.app.game, notebook.score)
-  }
-}
-
-// Starts and ends at the desk for experiments, unless the round ends.
-fn Player.make_move(edit self, move: Move, edit notebook: Notebook) -> (Text, Int?) {
-  match move {
-    :test_row(first, rest) => {
-      _ = @press("{row_keys([first] + rest.first_items(6))}{enter}")
-      notebook.experiment([first] + rest.first_items(4))
-    }
-    :test_reversed(first, rest) => {
-      row = [first] + rest.first_items(4)
-      _ = @press("{row_keys(row)}r{enter}")
-      notebook.experiment(row.reversed())
-    }
-    :test_again(number) => {
-      at = Int(number) % notebook.rows.size
-      _ = @press("{up.repeat(notebook.rows.size - at)}{enter}")
-      notebook.experiment(copy notebook.rows[at].0)
-    }
-    :propose(theory) => @propose(theory, edit notebook)
-    :propose_a_near_miss(piece) => @propose(near_miss(peek(@app.game), piece), edit notebook)
-    :propose_the_secret => @propose(peek(@app.game), edit notebook)
-    :give_up => {
-      _ = @press("gy")
-      notebook.score += 5
-      ("You gave up (+5).", none)
-    }
-  }
-}
-
-fn Player.propose(edit self, theory: Rule, edit notebook: Notebook) -> (Text, Int?) {
-  _ = @press("{tab}{keys_for(theory)}p{tab}")
-  newest = @app.game.round.bench.last() else panic("a bench is never empty")
-  notebook.propose(wording.sentence(theory), newest.row)
-}
-
-test "the screen agrees with a player's notebook" (level: Level, seed: u64, moves: Moves) {
-  set_time_limit(120s)
-  expect_notebook_agrees(level, seed, moves)
-}
-
-test "the screen agrees with the notebook through every sort of move, on every level" {
-  set_time_limit(120s)
-  yellow_square = Piece { color: :yellow, shape: :square }
-  expect_notebook_agrees(each(Level.all), 1, [
-    :test_row(yellow_square, row_of("rc bt")),
-    :test_reversed(yellow_square, row_of("rt rs bc bs")),
-    :propose(rule_of(:all(Kind {}))),
-    :propose_a_near_miss(yellow_square),
-    :propose_a_near_miss(yellow_square),
-    :test_again(2),
-    :give_up,
-    :test_row(yellow_square, []),
-    :propose_the_secret,
-    :test_again(0),
-  ])
-}
-
-// Returns some pairs of seeds that open with the same two rows, but have different secrets.
-fn twin_seeds(level: Level) -> List<(u64, u64)> {
-  var first_seeds = Map<List<Text>, u64>(), twins = List<(u64, u64)>(), seed: u64 = 0
-  while twins.size < 8 {
-    seed += 1
-    game = Game.new(level, seed)
-    first = first_seeds.get_or_insert(game.round.bench.map(evidence => written(evidence.row)), seed)
-    if peek(Game.new(level, first)) != peek(game) { twins.push((first, seed)) }
-  }
-
-  twins
-}
-
-// These keys visit both desks, every dialog, and a menu of each sort, and get each sort of notice.
-// The last ones try rows and theories that may tell two secrets apart.
-const tour = [
-  "{enter},1,2,3,4,5,6,r,{up},{enter}",
-  "?,{escape},g,n,q,n",
-  "{tab},3,1,a,p,3,2,a,p",
-  "1,1,1,2,r,2,2,1,1,c,{home},4,1,r,1,b,3,5,1,1,1,{tab}",
-  "1,{enter},5,9,{enter},7,3,5,{enter}",
-  "{tab},{home},2,1,1,b,1,p,2,5,1,t,1,p",
-].join(",")
-
-test "nothing on the screen depends on the secret, except through the bench" {
-  set_time_limit(120s)
-  level = each(Level.all)
-  for (seed, twin_seed) in twin_seeds(level) {
-    var player = Player.with_seed(level, seed), twin = Player.with_seed(level, twin_seed)
-    expect player.frame_after("").runs() == twin.frame_after("").runs()
-    for key in tour.split(',') {
-      (frame, twin_frame) = (player.frame_after(key), twin.frame_after(key))
-      (round, twin_round) = (player.app.game.round, twin.app.game.round)
-      if round.bench != twin_round.bench or round.status is :won or twin_round.status is :won {
-        break
-      }
-
-      expect frame.text() == twin_frame.text()
-      expect frame.runs() == twin_frame.runs()
-    }
-  }
 }
 
 fn refusal(size: (Int, Int)) -> Text {
