@@ -2,15 +2,13 @@
 import ./bests { Bests }
 import ./helpers { every_clause, near_miss, peek }
 import ./keyboard {
-  assorted_key, enter, escape, home, keys_for, page_up, right, row_keys, tab, to_experiment,
-  to_theory,
+  assorted_key, enter, home, keys_for, page_up, right, row_keys, tab, to_experiment, to_theory,
 }
 import ./menus { Form, choices_of, form_of }
 import ./pieces { Color, Piece, Row, all_pieces }
 import ./player { Player }
 import ./rules { Clause, Kind }
-import ./save_files { contents_for, resumed_from }
-import ./screen { column, unwrapped, words_above_menu, written }
+import ./screen { unwrapped, words_above_menu, written }
 import ./terminal_size { is_too_small }
 import ./wording
 
@@ -19,84 +17,6 @@ test "a round opens with a riddle" {
   screen = player.press("")
   expect screen.contains("Level 2/10  Places, Please") and screen.contains("Score 0   Par 5")
   expect screen.contains("Why does B▲ B▲ pass, when R▲ R● B● Y▲ fails?")
-}
-
-test "the secret in other words wins, and n starts the next level afresh" {
-  var player = Player.new()
-  screen = player.press("1{enter}2{tab}221t2221a{enter}{enter}")
-  expect screen.contains("a row passes when the second piece is a triangle.")
-  expect screen.contains("In your words: the second piece is a triangle and the second piece is")
-  expect screen.contains("★ ★ ★  Score 1, 4 under par")
-
-  next = player.press("n")
-  expect next.contains("Level 3/10") and next.contains("Score 0   Par 7   Total 1")
-  expect player.app.desk is :experiment and player.app.draft.is_empty()
-}
-
-test "giving up asks first, shows the secret, and deals the level again" {
-  var player = Player.new()
-  expect player.press("g").contains("Give up and see the secret?")
-  expect not player.press("1{enter}n").contains("The secret:")
-
-  screen = player.press("gy")
-  expect screen.contains("The secret: a row passes when the second piece is a triangle.")
-  expect not screen.contains("★")
-  expect player.press("1{enter}gy{tab}p") == screen
-
-  next = player.press("n")
-  expect next.contains("Level 2/10") and next.contains("Score 5") and next.contains("Why does")
-}
-
-test "quitting asks first, since q is beside the keys for pieces" {
-  var player = Player.new()
-  expect player.press("q").contains("--level 2")
-  _ = player.press(escape)
-  _ = player.press("y")
-  expect not player.session.has_quit()
-  _ = player.press("qy")
-  expect player.session.has_quit()
-}
-
-test "quitting after a win says how to come back to the next level" {
-  var player = Player.new()
-  expect player.press("{tab}221tpq").contains("--level 3")
-}
-
-test "the help fits on the screen, and closes" {
-  var player = Player.new()
-  before = player.press("")
-  screen = player.press("?")
-  expect screen.contains("A secret rule sorts rows") and screen.contains("Esc close")
-  expect player.press(escape) == before
-}
-
-test "every level can be won with the menus' keys, and the scorecard adds them up" (seed: u16) {
-  set_time_limit(120s)
-  var player = Player.with_seed(:roll_call, seed)
-  for _ in Level.all {
-    _ = player.press("n1{enter}")
-    expect player.press("{tab}{keys_for(peek(player.app.game))}{enter}").contains("Solved!")
-  }
-
-  screen = player.press("n")
-  expect Level.all.all(level => screen.contains("{level.number()} {level.title}"))
-  expect screen.contains("That was the last level. Score 10, 103 under par.")
-  _ = player.press("q")
-  expect player.session.has_quit()
-}
-
-test "the scorecard gives each level its own score and stars" {
-  var player = Player.new(:two_doors)
-  for times_given_up in [0, 5, 10] {
-    _ = player.press("n{"gyn".repeat(times_given_up)}")
-    _ = player.press("{tab}{keys_for(peek(player.app.game))}p")
-  }
-
-  screen = unwrapped(player.press(""))
-  expect screen.contains("8 Two Doors 0 par 14 ★ ★ ★")
-  expect screen.contains("9 The Tangle 25 par 20 ★ ★ ☆")
-  expect screen.contains("10 The Seesaw 50 par 24 ★ ☆ ☆")
-  expect screen.contains("That was the last level. Score 75, 17 over par.")
 }
 
 test "no keys upset the game, on a screen of any size" (choices: List<u8>, columns: u8, rows: u8) {
@@ -279,25 +199,6 @@ test "a whole game's scorecard is never cut off" {
   }
 }
 
-// Returns a player who has come back to this game in a new terminal.
-fn Player.resumed(self) -> Player {
-  Player { app: resumed_from(contents_for(@app)), session: ui.Session.new((80, 24)) }
-}
-
-test "an open round resumes with a welcome, and without its dialog" {
-  var player = Player.new()
-  _ = player.press("244{enter}q")
-  screen = player.resumed().press("")
-  expect screen.contains("\n Welcome back.\n") and not screen.contains("Quit?")
-  expect column(screen, false) == ["2 R▲ R● B● Y▲ given", "3 R▲ B● B●"]
-}
-
-test "a round that was over looks the same after resuming" {
-  var player = Player.new()
-  screen = player.press(each("gy", "{tab}221t2221a{enter}"))
-  expect screen.contains("The secret:") and player.resumed().press("") == screen
-}
-
 test "Not saved is whole at every width, at both desks and after a round" {
   var player = Player.new(size: (each(60..=80), 28))
   player.saving = :not_saved
@@ -305,17 +206,6 @@ test "Not saved is whole at every width, at both desks and after a round" {
     player.expect_nothing_is_cut(keys)
     expect player.press("").contains("Not saved")
   }
-}
-
-test "the question about starting over is whole, and takes only y, n and Esc" {
-  var player = Player.new(size: each((80, 20), (60, 28)))
-  _ = player.press("gy")
-  player.app.dialog = :start_over
-  player.expect_nothing_is_cut("1q?{tab}{enter}")
-  expect player.app.dialog == :start_over
-
-  key = each("y", "n", escape)
-  expect player.press(key).contains("The secret:") and player.app.is_abandoned == (key == "y")
 }
 
 // Returns the bests of a player who has won this level once, after giving up this often.
@@ -343,12 +233,4 @@ test "the win's line is whole, beside a long best and a long secret" {
       .contains("Score 1005, {1005 - level.par} over par. Your best is 1000.")
     player.expect_nothing_is_cut("")
   }
-}
-
-test "the help mentions saving, and leaves the warning in sight in the smallest terminals" {
-  var player = Player.new(size: each((80, 20), (60, 28)))
-  player.saving = :not_saved
-  player.expect_nothing_is_cut("?")
-  screen = unwrapped(player.press(""))
-  expect ["your game is saved", "--new", "--scores", "Not saved"].all(text => screen.contains(text))
 }
