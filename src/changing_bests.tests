@@ -1,6 +1,6 @@
 // These tests damage, move and put back the file of bests during play.
 import server/scenarios { HostProcess, read_file_bytes, remove_file, run_command, write_file }
-import ./keyboard { enter }
+import ./keyboard { enter, tab }
 import ./machine {
   is_folder, link, move, on_a_new_machine, open, press, quit, saved_app, saved_files, scores, seven,
   shows_as_saved, start_over, win, winning_keys, words_on,
@@ -68,6 +68,37 @@ test "a new game waits to replace the only record of a win" with scenarios {
     remove_file(bests_path)
     expect shows_as_saved(press(window, "n2{enter}"), "Level 7/10 Two Locks Score 2 Par")
     expect scores()[0] == "1 Roll Call: 2 (par 3)"
+  })
+}
+
+// These are all of level 1's secrets. Once each piece has been tested alone, the wrong ones get a
+// pointer, which is free, and the keys that come after the win do nothing.
+fn every_first_secret() -> Text {
+  "rbycts".chars.map(kind => "1111{kind}p1120{kind}p").join("")
+}
+
+test "a new game that's waiting is saved once it has done as well as the old one" with scenarios {
+  on_a_new_machine(() => {
+    first = open()
+    _ = win(first, 9)
+    quit(first)
+    (old_game, window) = (read_file_bytes(game_path), open("--new"))
+    _ = cut_bests()
+    expect press(window, "yq").contains("Your game isn't saved.")
+    _ = press(window, "n" + List.filled_by(9, at => "{at + 1}{enter}").join(""))
+    expect read_file_bytes(game_path) == old_game
+
+    if each(true, false) {
+      won = press(window, tab + every_first_secret())
+      expect won.contains("Score 9, 6 over par. Your best is 9. Press n")
+      expect read_file_bytes(game_path) != old_game and saved_app().game.round.status is :won
+      expect press(window, "q").contains(only_the_game_is_saved)
+    } else {
+      won = press(window, "12345{enter}{tab}{every_first_secret()}")
+      expect won.contains("Score 10, 7 over par. Your best is 9. Press n")
+      expect read_file_bytes(game_path) == old_game
+      expect press(window, "q").contains("Your game isn't saved.")
+    }
   })
 }
 

@@ -66,6 +66,14 @@ test "the row that was being built comes back, even if the copy was changed" {
   expect player.press(down) == before
 }
 
+test "the row that was being built comes back, even after Enter on an empty desk" {
+  var player = Player.with_seed(:two_locks, 5)
+  refused = player.press("147{up}{backspace}{backspace}{enter}")
+  expect refused.contains("A row needs at least one piece.") and refused.contains("Score 0")
+  screen = player.press("{down}{enter}")
+  expect screen.contains("\n R● B● Y● fails.\n") and screen.contains("Score 1")
+}
+
 test "testing a copied row forgets the one that was being built" {
   var player = Player.with_seed(:two_locks, 5)
   expect player.press("147{up}{enter}").contains("That's row 2, so it's free: B▲ Y● fails.")

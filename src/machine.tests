@@ -59,11 +59,15 @@ pub fn start_over(arguments: Str = "") -> HostProcess {
   window
 }
 
-// Returns the words on the screen, with a bar between the columns of the bench.
-pub fn words_on(window: HostProcess, size: (Size, Size) = (80, 24)) -> Text {
+pub fn screen_of(window: HostProcess, size: (Size, Size) = (80, 24)) -> Text {
   var pane = tui.Pane.new(size.0, size.1, 0)
   _ = pane.push(window.terminal_output().bytes)
-  unwrapped(pane.frame(0).text().replace("││", " | "))
+  pane.frame(0).text()
+}
+
+// Returns the words on the screen, with a bar between the columns of the bench.
+pub fn words_on(window: HostProcess, size: (Size, Size) = (80, 24)) -> Text {
+  unwrapped(screen_of(window, size).replace("││", " | "))
 }
 
 pub fn press(window: HostProcess, keys: Str) -> Text {

@@ -5,12 +5,12 @@ import server/scenarios {
 }
 import ./keyboard { ctrl_c, down, enter, escape, tab, up }
 import ./machine {
-  is_folder, kill_at, on_a_new_machine, open, press, quit, saved_files, scores, seven,
+  is_folder, kill_at, on_a_new_machine, open, press, quit, saved_files, scores, screen_of, seven,
   shows_as_saved, start_over, win, winning_keys, words_on,
 }
 import ./main
 import ./save_files { bests_path, game_path }
-import ./screen { desk_on }
+import ./screen { column_with_mark, desk_on, rows_in }
 
 test "with no options, the game resumes where it was quit" with scenarios {
   on_a_new_machine(() => {
@@ -133,6 +133,19 @@ test "a resumed game says which rows its theory gets wrong" with scenarios {
   })
 }
 
+test "a resumed bench has no row marked, and is scrolled to the top" with scenarios {
+  on_a_new_machine(() => {
+    first = open(seven)
+    _ = press(first, List.filled_by(27, n => "{n / 9 + 1}{n % 9 + 1}{enter}").join(""))
+    expect screen_of(first).contains("→29 ") and not rows_in(screen_of(first), false).has(2)
+    quit(first)
+
+    screen = screen_of(open())
+    expect screen.contains("Score 27 ") and column_with_mark(screen) is none
+    expect rows_in(screen, false)[0] == 2
+  })
+}
+
 test "the desk and the row that's set aside come back, and so does a win" with scenarios {
   on_a_new_machine(() => {
     first = open(seven)
@@ -185,6 +198,16 @@ test "one window has the saved game, and only y starts over" with scenarios {
 
     kill_at(open("--new"), "y", "Level 1/10 Roll Call Score 0 Par")
     expect words_on(open()).contains("Level 1/10 Roll Call Score 0 Par")
+  })
+}
+
+test "a game with no moves is unfinished, so --new asks first" with scenarios {
+  on_a_new_machine(() => {
+    quit(open(seven))
+    window = open("--new")
+    expect words_on(window).contains("Start over?") and words_on(window).contains("Level 7/10")
+    screen = press(window, escape)
+    expect screen.contains("Welcome back.") and screen.contains("Level 7/10 Two Locks Score 0 Par")
   })
 }
 
@@ -322,6 +345,20 @@ test "damaged bests are refused, and --new keeps them without losing the game" w
     (key, best) = each(("y", "none"), ("n", "4"))
     _ = press(window, key)
     expect scores()[0] == "1 Roll Call: {best} (par 3)"
+  })
+}
+
+test "damaged bests are refused even for a game that can't set any" with scenarios {
+  on_a_new_machine(() => {
+    first = open()
+    _ = win(first, 0)
+    quit(first)
+    quit(start_over("--level 7 --seed 5"))
+    write_file(bests_path, saved_files()[bests_path][..5])
+    before = saved_files()
+    refusal = run_command("")
+    expect refusal.exit_code == 1 and saved_files() == before
+    expect refusal.stderr.contains("{bests_path} has been cut short or changed.")
   })
 }
 

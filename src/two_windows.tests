@@ -43,6 +43,21 @@ test "a window that has opened a copy of the folder keeps the saved game" with s
   })
 }
 
+test "a window that was kept out saves again, once the other has quit without a move"
+    with scenarios {
+  on_a_new_machine(() => {
+    first = open(seven)
+    _ = press(first, "25{enter}")
+    replace_folder_with_copy()
+    second = open()
+    expect press(first, "1{enter}").contains("Not saved")
+    quit(second)
+    expect shows_as_saved(press(first, "2{enter}"), "Score 3 Par")
+    first.signal(:kill)
+    expect words_on(open()).contains("Score 3 Par")
+  })
+}
+
 test "a copy of the folder that no other window has opened is saved to, and locked" with scenarios {
   on_a_new_machine(() => {
     first = open(seven)
