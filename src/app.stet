@@ -22,9 +22,6 @@ pub type Desk = experiment | theory
 
 pub type Dialog = help | give_up | quit | start_over
 
-// How the latest save went. Practice has none.
-pub type Saving = practice | saved | only_game_saved | not_saved
-
 // The draft was copied from this position on the bench, and the player's own row is waiting.
 data Recall { at: Size, set_aside: List<Piece> }
 

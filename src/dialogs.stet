@@ -1,9 +1,10 @@
 // The help, and the questions that come before a key that can't be undone.
 import extra/term_ui as ui
-import ./app { App, Dialog, Saving }
+import ./app { App, Dialog }
 import ./game { Game, counterexample_cost, giving_up_cost }
 import ./paint { key_help, run, small_piece }
 import ./pieces { Piece, longest_row }
+import ./saving { Saving }
 
 const usual_width = 50
 
@@ -16,7 +17,7 @@ pub fn show(edit app: App, dialog: Dialog, saving: Saving) {
     }
     :quit => {
       // At the usual width, that sentence's "aren't" would be on a line of its own.
-      width = if saving is :only_game_saved { usual_width + 2 } else { usual_width }
+      width = if saving is :only_game_saved(_) { usual_width + 2 } else { usual_width }
       if confirm(edit app, "Quit?", way_back(app.game, saving), width) { ui.quit() }
     }
     :start_over => {
@@ -29,8 +30,8 @@ pub fn show(edit app: App, dialog: Dialog, saving: Saving) {
 fn way_back(game: Game, saving: Saving) -> Text {
   match saving {
     :saved => "Your game is saved."
-    :only_game_saved => "Your game is saved, but your best scores aren't."
-    :not_saved => "Your game isn't saved."
+    :only_game_saved(_) => "Your game is saved, but your best scores aren't."
+    :not_saved(_) => "Your game isn't saved."
     :practice => {
       level = game.current.level
       unsolved = if game.round.status is :won and level.next() is some(next) { next } else { level }

@@ -1,5 +1,5 @@
 import ./keyboard { enter, escape, tab }
-import ./player { Player }
+import ./player { Player, failed_save }
 import ./screen { unwrapped }
 
 test "giving up asks first, shows the secret, and deals the level again" {
@@ -41,7 +41,7 @@ test "the help fits on the screen, and closes" {
 
 test "the help mentions saving, and leaves the warning in sight in the smallest terminals" {
   var player = Player.new(size: each((80, 20), (60, 28)))
-  player.saving = :not_saved
+  player.saving = failed_save
   player.expect_nothing_is_cut("?")
   screen = unwrapped(player.press(""))
   expect ["your game is saved", "--new", "--scores", "Not saved"].all(text => screen.contains(text))

@@ -4,7 +4,7 @@ import ./helpers { any_piece, blue, near_miss, opposite_of, peek, red, row_of, r
 import ./keyboard { down, enter, home, keys_for, left, right, row_keys, tab, up }
 import ./levels { Level }
 import ./pieces { Piece, Row }
-import ./player { Player }
+import ./player { Player, failed_save }
 import ./rules { Clause, Kind }
 import ./screen { bench_height, expect_bench_is_readable, fit_lines, fit_on, rows_named, theory_on }
 import ./wording
@@ -113,7 +113,7 @@ test "a list that would crowd out the bench counts its last rows, until there's 
 test "a long list is true and leaves the bench two lines, at every width" {
   set_time_limit(120s)
   var player = Player.new()
-  player.saving = :not_saved
+  player.saving = failed_save
   _ = player.fill_bench(200)
   _ = player.press("{tab}31")
   for columns in 60..=100 {
@@ -127,7 +127,7 @@ test "the line gives way to the bench only if the header wraps too, on the most 
   set_time_limit(120s)
   (times_given_up, has_line) = each((0, true), (200, false))
   var player = Player.new(:likeness, (60, 28))
-  player.saving = :not_saved
+  player.saving = failed_save
   player.give_up_often(times_given_up)
   kind = Kind { color: :yellow, shape: :triangle }
   clause = Clause { phrase: :more(kind, kind), is_negated: true }

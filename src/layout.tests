@@ -1,6 +1,6 @@
 // Nothing is cut off in a terminal that's large enough, however narrow or short.
 import extra/term_ui as ui
-import ./app { App, Saving }
+import ./app { App }
 import ./bests { Bests }
 import ./game { Game }
 import ./helpers { every_clause, near_miss, peek }
@@ -10,8 +10,9 @@ import ./keyboard {
 import ./levels { Level }
 import ./menus { Form, choices_of, form_of }
 import ./pieces { Color, Piece, Row, all_pieces }
-import ./player { Player }
+import ./player { Player, failed_save }
 import ./rules { Clause, Kind, Rule }
+import ./saving { Saving }
 import ./screen { unwrapped, words_above_menu, written }
 import ./terminal_size { is_too_small }
 import ./wording
@@ -112,7 +113,7 @@ fn longest_clauses() -> List<Clause> {
 
 test "the longest theories leave room for the bench, beside every menu and dialog" {
   set_time_limit(120s)
-  (size, saving) = (each((80, 20), (60, 28)), each(Saving.practice, :not_saved))
+  (size, saving) = (each((80, 20), (60, 28)), each(Saving.practice, failed_save))
   for clause in longest_clauses() {
     var player = Player.new(:tangle, size)
     player.saving = saving
@@ -124,7 +125,7 @@ test "the longest theories leave room for the bench, beside every menu and dialo
 
 test "Not saved is whole at every width, at both desks and after a round" {
   var player = Player.new(size: (each(60..=80), 28))
-  player.saving = :not_saved
+  player.saving = failed_save
   for keys in ["", tab, "gy"] {
     player.expect_nothing_is_cut(keys)
     expect player.press("").contains("Not saved")
@@ -167,7 +168,7 @@ test "the win's line is whole, beside a long best and a long secret" {
   var player = Player {
     app: App.new(level, 1, sets_bests: true),
     session: ui.Session.new((80, 20)),
-    saving: :not_saved,
+    saving: failed_save,
   }
 
   player.give_up_often(201)
@@ -205,7 +206,7 @@ test "a long score cuts nothing off the header or the scorecard" {
 test "a whole game's scorecard is never cut off" {
   set_time_limit(120s)
   var player = Player.new(:roll_call)
-  player.saving = each(Saving.practice, :not_saved)
+  player.saving = each(Saving.practice, failed_save)
   _ = player.win_the_rest()
   for columns in [60, 61, 79, 80, 81, 120] {
     for lines in 20..=30 {

@@ -44,9 +44,11 @@ fn run_on_screen(edit sitting: Sitting) -> ui.Ending {
 
 fn finish(edit sitting: Sitting) {
   sitting.close()
-  failure = sitting.failure else return
-  what = if failure.is_game_saved { "best scores aren't" } else { "game isn't" }
-  io.print_error("Your {what} saved: {failure.reason}")
+  match sitting.saving {
+    :practice | :saved => {}
+    :only_game_saved(reason) => io.print_error("Your best scores aren't saved: {reason}")
+    :not_saved(reason) => io.print_error("Your game isn't saved: {reason}")
+  }
 }
 
 fn begin(options: Options) -> Sitting {

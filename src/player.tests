@@ -1,14 +1,17 @@
 // A player who types at the view, with no terminal, and gets its screen back.
 import extra/term_ui as ui
 import extra/tui
-import ./app { App, Saving }
+import ./app { App }
 import ./helpers { peek }
 import ./keyboard { enter, keys_for, tab }
 import ./levels { Level }
+import ./saving { Saving }
 import ./screen {
   bench_height, expect_bench_is_readable, fit_lines, fit_on, rows_named, sorted_words,
 }
 import ./view
+
+pub const failed_save = Saving.not_saved("the disk is full")
 
 pub data Player { app: App, session: ui.Session, saving: Saving = :practice }
 

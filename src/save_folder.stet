@@ -9,6 +9,7 @@ import unix { Metadata }
 import ./app { App }
 import ./bests { Bests }
 import ./save_format { SavedGame }
+import ./saving { Saving }
 
 pub type SaveFile = game | bests
 
@@ -27,13 +28,6 @@ pub table Obstacle | reason: Str {
 }
 
 pub Obstacle is Shown {
-  fn text(self) -> Text { @reason }
-}
-
-// The game has been saved, but the bests are damaged or can't be written.
-pub data BestsNotSaved { reason: Text }
-
-pub BestsNotSaved is Shown {
   fn text(self) -> Text { @reason }
 }
 
@@ -135,10 +129,16 @@ fn SaveFolder.wins_of_unknown_game(self) -> Bests? {
   App.resume((try save_format.decode<SavedGame>(contents)).workbench).wins()
 }
 
-// It leaves a game that this window hasn't loaded or saved, which is damaged or another window's.
-pub fn SaveFolder.save_game(edit self, app: App) {
+pub fn SaveFolder.save_game(edit self, app: App) -> Saving {
   claim before io.save(_, _) { SaveFolder.hold returned _ }
 
+  @replace_game(app) catch e { return :not_saved("{e}") }
+  @record(app.wins()) catch e { return :only_game_saved("{e}") }
+  :saved
+}
+
+// It leaves a game that this window hasn't loaded or saved, which is damaged or another window's.
+fn SaveFolder.replace_game(edit self, app: App) {
   @hold()
   found = @read(:game)
   if found is some(game) and not ThisWindow.expects_game(game) { fail Obstacle.other_game }
@@ -151,7 +151,6 @@ pub fn SaveFolder.save_game(edit self, app: App) {
   ThisWindow.expect_games(if found is some(game) { [game, contents] } else { [contents] })
   io.save(@path_of(:game), contents)
   @loaded_wins = Bests.new()
-  @record(wins) catch e { fail BestsNotSaved { reason: "{e}" } }
 }
 
 // Even with no wins, this fails if the bests are damaged, so that the player is warned.

@@ -1,14 +1,13 @@
 // One run of the game. It resumes the saved game, and saves each move before the screen shows it.
 import io
-import ./app { App, Saving }
+import ./app { App }
 import ./bests { Bests }
 import ./game { Progress }
-import ./save_folder { BestsNotSaved, Damaged, Obstacle, SaveFolder }
+import ./save_folder { Damaged, Obstacle, SaveFolder }
+import ./saving { Saving }
 import ./view
 
 pub data InUse {}
-
-pub data SaveFailure { is_game_saved: Bool, reason: Text }
 
 // A save is due whenever this changes.
 data Milestone { progress: Progress, is_quitting: Bool }
@@ -21,12 +20,14 @@ pub type Sitting {
   folder: SaveFolder?,
   // The bests to beat, as they were when they could last be read.
   bests: Bests = Bests.new(),
-  // Where the game stood when saving was last tried, and why that failed, if it did.
+  // Where the game stood when saving was last tried, and how that went.
   last_tried: Milestone? = none,
-  pub readonly failure: SaveFailure? = none,
+  pub readonly saving: Saving = :saved,
 }
 
-pub fn Sitting.practice(take app: App) -> Sitting { Sitting { app, folder: none } }
+pub fn Sitting.practice(take app: App) -> Sitting {
+  Sitting { app, folder: none, saving: :practice }
+}
 
 // Resumes the saved game, or starts `fresh` if there's none to finish. With `is_new`, it offers
 // `fresh` in place of the saved game, and gets a damaged save out of the way.
@@ -71,7 +72,7 @@ pub fn Sitting.show(edit self) {
   }
 
   if @app.dialog != :start_over and @last_tried != @milestone() { @save() }
-  view.show(edit @app, @saving())
+  view.show(edit @app, @saving)
 }
 
 // Saves the desk as the player left it. Nothing is saved if play never began.
@@ -83,23 +84,14 @@ fn Sitting.milestone(self) -> Milestone {
   Milestone { progress: @app.game.progress(), is_quitting: @app.dialog == :quit }
 }
 
-fn Sitting.saving(self) -> Saving {
-  if @folder is none { return :practice }
-  failure = @failure else return :saved
-  if failure.is_game_saved { :only_game_saved } else { :not_saved }
-}
-
 fn Sitting.save(edit self) {
   @last_tried = @milestone()
   edit folder = @folder else return
-  @failure = none
 
   // Otherwise a signal would cancel the save, and the move would be shown without it.
-  as_cleanup(() => {
+  @saving = as_cleanup(() => {
     if folder.reload_bests() is some(bests) { @bests = bests }
     @app.compare_win(@bests)
     folder.save_game(@app)
-  }) catch e {
-    @failure = SaveFailure { is_game_saved: e is BestsNotSaved(_), reason: "{e}" }
-  }
+  })
 }

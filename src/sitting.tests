@@ -65,7 +65,7 @@ test "a game that's stopped and resumed is the same as one sitting" (
     (game, twin_game) = (window.sitting.app.game, twin.sitting.app.game)
     expect (game.round, game.current, game.earlier)
       == (twin_game.round, twin_game.current, twin_game.earlier)
-    expect window.sitting.failure is none
+    expect window.sitting.saving is :saved
     if game.is_complete() { return }
   }
 }

@@ -2,7 +2,7 @@
 // as `if ui.is_pressed(…)`.
 import extra/term_ui as ui
 import extra/tui { Run }
-import ./app { App, Saving }
+import ./app { App }
 import ./bench_view
 import ./dialogs
 import ./experiment_view
@@ -14,6 +14,7 @@ import ./paint { accent, alarm, key_help, key_runs, muted, run, small_row, stron
 import ./pieces { longest_row }
 import ./round { Evidence }
 import ./rules { Rule }
+import ./saving { Saving }
 import ./terminal_size
 import ./theory_view
 
