@@ -2,13 +2,18 @@
 //
 // The game and the bests are separate files, so that damage to one spares the other. A win is saved
 // with its game first, and counts from then on, even if the program stops before the second file.
+//
+// package.stet lets only this module use files or see a saved game's bytes. The lock and the
+// window's memory need that too, so they're parts of it.
+part folder_lock, this_window
+
 import file_details
 import io
-import settings
 import unix { Metadata }
 import ./app { App }
 import ./bests { Bests }
 import ./save_format { SavedGame }
+import ./save_location
 import ./saving { Saving }
 
 pub type SaveFile = game | bests
@@ -31,32 +36,6 @@ pub Obstacle is Shown {
   fn text(self) -> Text { @reason }
 }
 
-// The screen copies its state at each key, and goes back to the copy after a panic. A lock can't be
-// copied, and a save can't be taken back, so these are kept apart.
-pub shared port ThisWindow = WindowState { keep_lock, has_lock_on, expect_games, expects_game }
-
-// A lock stays with its folder, even once another folder has taken that one's name.
-type FolderLock { lock: io.Lock, folder: Metadata }
-
-pub type WindowState {
-  lock: FolderLock? = none,
-  // What the saved game may hold, if only this window has changed it. That can be two things, since
-  // a save that fails may still have replaced the file.
-  games: List<List<u8>> = [],
-}
-
-fn WindowState.keep_lock(edit self, take lock: FolderLock) { @lock = lock }
-
-fn WindowState.has_lock_on(self, folder: Metadata) -> Bool {
-  @lock is some(held) and held.folder.is_same_file(folder)
-}
-
-fn WindowState.expect_games(edit self, take games: List<List<u8>>) { @games = games }
-
-fn WindowState.expects_game(self, contents: List<u8>) -> Bool { @games.has(contents) }
-
-default ThisWindow = WindowState {}
-
 pub type SaveFolder {
   // This is none if the environment names no usable place for it.
   path: Path?,
@@ -64,40 +43,13 @@ pub type SaveFolder {
   loaded_wins: Bests = Bests.new(),
 }
 
-pub fn SaveFolder.new() -> SaveFolder {
-  SaveFolder { path: location() catch _ { none } }
-}
-
-fn location() -> Path? {
-  if_absolute(settings.path("XDG_STATE_HOME/secret-rule"))
-    else if_absolute(settings.path("HOME/.local/state/secret-rule"))
-}
-
-// Any other path would give each working folder a saved game of its own.
-fn if_absolute(take path: Path?) -> Path? {
-  if path is some(given) and given.display().starts_with("/") { path } else { none }
-}
+pub fn SaveFolder.new() -> SaveFolder { SaveFolder { path: save_location.find() } }
 
 // Makes the folder if it's missing, and returns its path.
 fn SaveFolder.reach(self) -> Path {
   folder = @path else fail Obstacle.no_home
   if io.stat(folder)?.kind != :folder { io.make_folders(folder) }
   folder
-}
-
-// Makes the folder if it's missing, and keeps other windows out until the program ends.
-// Each save does this again, in case the folder has been removed or replaced, or has come within
-// reach.
-pub fn SaveFolder.hold(self) {
-  folder = @reach()
-  lock = io.lock("{folder}/", 0s) catch io.Error { reason: :busy, .. } {
-    // This window's own lock keeps it out too.
-    found = file_details.metadata(folder, follow: true)
-    if found is some(locked) and ThisWindow.has_lock_on(locked) { return }
-    fail Obstacle.other_window
-  }
-
-  ThisWindow.keep_lock(FolderLock { folder: file_details.metadata_of(lock.file), lock })
 }
 
 pub fn SaveFolder.load_game(edit self) -> App? {
