@@ -80,6 +80,9 @@ pub fn Bests.merged(self, other: Bests) -> Bests {
   bests
 }
 
+// Every goal that has a best in `other` has one here too, which is no higher.
+pub fn Bests.are_as_good_as(self, other: Bests) -> Bool { @merged(other) == self }
+
 fn Bests.record(edit self, goal: Goal, score: Int) {
   @scores[goal] = min(score, @best(goal) else score)
 }

@@ -35,10 +35,22 @@ test "the whole game's best takes all ten levels in one game" {
   expect bests.scores.size == 10 and bests.best(:whole_game) is none
 }
 
-fn standing(level: Level, score: Size) -> Standing {
+fn bests_of(wins: [(Level, Int)]) -> Bests {
   var bests = Bests.new()
-  bests.record(:level(:places), 4)
-  bests.standing_of(LevelScore { level, score })
+  for (level, score) in wins { bests.record(:level(level), score) }
+  bests
+}
+
+test "bests are as good as others only if they match or beat every one" {
+  old_wins = bests_of([(:roll_call, 3), (:places, 4)])
+  expect bests_of([(:places, 4), (:scales, 9), (:roll_call, 2)]).are_as_good_as(old_wins)
+  expect not bests_of([(:roll_call, 0), (:places, 5)]).are_as_good_as(old_wins)
+  expect not bests_of([(:roll_call, 0)]).are_as_good_as(old_wins)
+  expect Bests.new().are_as_good_as(Bests.new())
+}
+
+fn standing(level: Level, score: Size) -> Standing {
+  bests_of([(:places, 4)]).standing_of(LevelScore { level, score })
 }
 
 test standing {

@@ -10,6 +10,7 @@ import extra/term_ui as ui
 import ./app { App }
 import ./levels { Level }
 import ./save_folder { Damaged, SaveFolder }
+import ./saved_bests
 import ./sitting { InUse, Sitting }
 
 type LevelNumber = Int where 1 <= it <= Level.all.size
@@ -74,7 +75,7 @@ fn play(options: Options) -> u8 {
 
 // This takes no lock, since each file is replaced whole.
 fn print_scores() -> u8 {
-  for line in SaveFolder.new().load_bests().report() { Console.print(line) }
+  for line in saved_bests.from_both_files(SaveFolder.new()).report() { Console.print(line) }
   0
 }
 

@@ -1,10 +1,10 @@
 // The folder that holds the saves. Only the window that has its lock changes what's in it.
 //
-// The game and the bests are separate files, so that damage to one spares the other. A win is saved
-// with its game first, and counts from then on, even if the program stops before the second file.
+// The game and the bests are separate files, so that damage to one spares the other. The game is
+// written first, and saved_bests.stet says which wins count if the program stops between the two.
 //
-// package.stet lets only this module use files or see a saved game's bytes. The lock and the
-// window's memory need that too, so they're parts of it.
+// package.stet lets only this module use files. The lock needs them too, and the window's memory
+// holds a saved game's bytes, so both are parts of it.
 part folder_lock, this_window
 
 import file_details
@@ -39,8 +39,6 @@ pub Obstacle is Shown {
 pub type SaveFolder {
   // This is none if the environment names no usable place for it.
   path: Path?,
-  // The wins of the game that was loaded, until it's replaced. The file of bests may lack them.
-  loaded_wins: Bests = Bests.new(),
 }
 
 pub fn SaveFolder.new() -> SaveFolder { SaveFolder { path: save_location.find() } }
@@ -52,80 +50,70 @@ fn SaveFolder.reach(self) -> Path {
   folder
 }
 
-pub fn SaveFolder.load_game(edit self) -> App? {
+// A folder that was only removed can be reached, since this makes it again.
+pub fn SaveFolder.can_be_reached(self) -> Bool {
+  _ = @reach() catch _ { return false }
+  true
+}
+
+pub fn SaveFolder.load_game(self) -> App? {
   contents = try @read(:game)
   saved = save_format.decode<SavedGame>(contents) else fail @damaged(:game)
   ThisWindow.expect_games([contents])
-  app = App.resume(saved.workbench)
-  @loaded_wins = app.wins()
-  app
+  App.resume(saved.workbench)
 }
 
-// These count the saved game's wins. A damaged game has none, and doesn't hide the rest.
-pub fn SaveFolder.load_bests(self) -> Bests {
-  wins = (@wins_of_unknown_game() catch _ { none }) else Bests.new()
-  @read_bests().merged(@loaded_wins).merged(wins)
-}
-
-// Returns none if the bests are damaged or out of reach. A folder that was only removed can be
-// reached, and has no bests.
-pub fn SaveFolder.reload_bests(self) -> Bests? {
-  _ = @reach() catch _ { return none }
-  @load_bests() catch _ { none }
-}
-
-// Returns none unless the saved game is one that this window hasn't loaded or saved.
-fn SaveFolder.wins_of_unknown_game(self) -> Bests? {
-  contents = try @read(:game)
+// Returns none unless the saved game is a sound one that this window hasn't loaded or saved.
+pub fn SaveFolder.wins_of_unknown_game(self) -> Bests? {
+  contents = try (@read(:game) catch _ { none })
   if ThisWindow.expects_game(contents) { return none }
   App.resume((try save_format.decode<SavedGame>(contents)).workbench).wins()
 }
 
-pub fn SaveFolder.save_game(edit self, app: App) -> Saving {
+// Returns just what the file of bests holds, which may lack the saved game's wins.
+pub fn SaveFolder.recorded_bests(self) -> Bests {
+  contents = @read(:bests) else return Bests.new()
+  save_format.decode<Bests>(contents) else fail @damaged(:bests)
+}
+
+// `old_wins` are those of the game that this one replaces.
+pub fn SaveFolder.save_game(self, app: App, old_wins: Bests) -> Saving {
   claim before io.save(_, _) { SaveFolder.hold returned _ }
 
-  @replace_game(app) catch e { return :not_saved("{e}") }
+  @replace_game(app, old_wins) catch e { return :not_saved("{e}") }
   @record(app.wins()) catch e { return :only_game_saved("{e}") }
   :saved
 }
 
 // It leaves a game that this window hasn't loaded or saved, which is damaged or another window's.
-fn SaveFolder.replace_game(edit self, app: App) {
+fn SaveFolder.replace_game(self, app: App, old_wins: Bests) {
   @hold()
   found = @read(:game)
   if found is some(game) and not ThisWindow.expects_game(game) { fail Obstacle.other_game }
 
   // A new game mustn't replace the only record of a win.
-  wins = app.wins()
-  if wins.merged(@loaded_wins) != wins { @record(@loaded_wins) }
+  if not app.wins().are_as_good_as(old_wins) { @record(old_wins) }
 
   contents = save_format.encode(SavedGame { workbench: app.snapshot() })
   ThisWindow.expect_games(if found is some(game) { [game, contents] } else { [contents] })
   io.save(@path_of(:game), contents)
-  @loaded_wins = Bests.new()
 }
 
 // Even with no wins, this fails if the bests are damaged, so that the player is warned.
 fn SaveFolder.record(self, wins: Bests) {
-  before = @read_bests()
+  before = @recorded_bests()
   bests = before.merged(wins)
   if bests != before { io.save(@path_of(:bests), save_format.encode(bests)) }
 }
 
-fn SaveFolder.read_bests(self) -> Bests {
-  contents = @read(:bests) else return Bests.new()
-  save_format.decode<Bests>(contents) else fail @damaged(:bests)
-}
-
 // Moves a save to a name that nothing has yet, and returns its path there.
-pub fn SaveFolder.set_aside(edit self, file: SaveFile) -> Text {
+pub fn SaveFolder.set_aside(self, file: SaveFile) -> Text {
   @hold()
   var number = 0
   loop {
     number += 1
     kept: Path = @path_of(file, ".damaged-{number}")
     io.rename_new(@path_of(file), kept) catch io.Error { reason: :exists, .. } { continue }
-    if file is :bests { @loaded_wins = Bests.new() }  // The bests start afresh.
     return kept.display()
   }
 }

@@ -9,14 +9,16 @@ with Env = FakeEnv { vars: Map.of_pairs([("XDG_STATE_HOME", "/state")]) },
 
 fn game_of(seed: u64) -> App { App.new(:places, seed) }
 
+fn save(folder: SaveFolder, seed: u64) -> Saving { folder.save_game(game_of(seed), Bests.new()) }
+
 fn holds_game(seed: u64) -> Bool { Fs.files.get(game_path) == contents_for(game_of(seed)) }
 
 fn stopped_by(obstacle: Obstacle) -> Saving { :not_saved(obstacle.reason) }
 
 test "the folder is under XDG_STATE_HOME, or else under the home folder" {
   Env.vars["HOME"] = "/home/ann"
-  var folder = SaveFolder.new()
-  expect folder.save_game(game_of(1)) == :saved
+  folder = SaveFolder.new()
+  expect save(folder, 1) == :saved
   expect Fs.files.keys() == [game_path]
 
   if each(true, false) {
@@ -25,8 +27,7 @@ test "the folder is under XDG_STATE_HOME, or else under the home folder" {
     _ = Env.vars.swap_remove("XDG_STATE_HOME")
   }
 
-  folder = SaveFolder.new()
-  expect folder.save_game(game_of(1)) == :saved
+  expect save(SaveFolder.new(), 1) == :saved
   expect Fs.files.has("/home/ann/.local/state/secret-rule/game.save")
 }
 
@@ -38,9 +39,9 @@ test "the folder is under the first of those that's an absolute path, and never 
   if state is some(value) { Env.vars["XDG_STATE_HOME"] = value }
   if home is some(value) { Env.vars["HOME"] = value }
 
-  var folder = SaveFolder.new()
+  folder = SaveFolder.new()
   has_place = state == "/state" or home == "/home/ann"
-  expect folder.save_game(game_of(1)) == if has_place { :saved } else { stopped_by(:no_home) }
+  expect save(folder, 1) == if has_place { :saved } else { stopped_by(:no_home) }
   if state == "/state" {
     expect Fs.files.keys() == [game_path]
   } else if home == "/home/ann" {
@@ -52,19 +53,19 @@ test "the folder is under the first of those that's an absolute path, and never 
 
 test "with no home there's no saved game, and nowhere to save" {
   Env.vars.clear()
-  var folder = SaveFolder.new()
+  folder = SaveFolder.new()
   expect folder.load_game() is none
-  expect folder.save_game(game_of(1)) == stopped_by(:no_home)
+  expect save(folder, 1) == stopped_by(:no_home)
 }
 
 test "only one window has the folder at a time" {
-  var first = SaveFolder.new(), second = SaveFolder.new()
+  (first, second) = (SaveFolder.new(), SaveFolder.new())
   with ThisWindow = WindowState {} {
     first.hold()
     first.hold()
     with ThisWindow = WindowState {} {
       expect second.hold() fails Obstacle.other_window
-      expect second.save_game(game_of(2)) == stopped_by(:other_window)
+      expect save(second, 2) == stopped_by(:other_window)
     }
   }
 
@@ -72,43 +73,43 @@ test "only one window has the folder at a time" {
 }
 
 test "a folder that was removed is made again, and locked" {
-  var folder = SaveFolder.new()
-  expect folder.save_game(game_of(1)) == :saved
+  folder = SaveFolder.new()
+  expect save(folder, 1) == :saved
   io.remove_tree("/state")
-  expect folder.save_game(game_of(2)) == :saved
+  expect save(folder, 2) == :saved
   expect holds_game(2)
   with ThisWindow = WindowState {} { expect SaveFolder.new().hold() fails Obstacle.other_window }
 }
 
 test "a window that had nowhere to save starts saving, but not over another's game" {
   io.save("/state", "a file is in the way")
-  var late = SaveFolder.new()
+  late = SaveFolder.new()
   expect late.load_game() is none
-  expect late.save_game(game_of(1)) == :not_saved(`"/state/secret-rule": it isn't a folder`)
+  expect save(late, 1) == :not_saved(`"/state/secret-rule": it isn't a folder`)
 
   io.remove("/state")
-  var other = SaveFolder.new()
-  with ThisWindow = WindowState {} { expect other.save_game(game_of(2)) == :saved }
-  expect late.save_game(game_of(1)) == stopped_by(:other_game)
+  other = SaveFolder.new()
+  with ThisWindow = WindowState {} { expect save(other, 2) == :saved }
+  expect save(late, 1) == stopped_by(:other_game)
   expect holds_game(2)
 
   io.remove("/state/secret-rule/game.save")
-  expect late.save_game(game_of(1)) == :saved
+  expect save(late, 1) == :saved
   expect holds_game(1)
 }
 
 test "a save that's damaged during play isn't overwritten" {
-  var folder = SaveFolder.new()
-  expect folder.save_game(game_of(1)) == :saved
+  folder = SaveFolder.new()
+  expect save(folder, 1) == :saved
   io.save("/state/secret-rule/game.save", "scribble")
-  expect folder.save_game(game_of(2)) == stopped_by(:other_game)
+  expect save(folder, 2) == stopped_by(:other_game)
   expect folder.load_game() fails Damaged { file: :game, path: "/state/secret-rule/game.save", .. }
   expect Fs.files[game_path] == "scribble".bytes
 }
 
 test "a save that can't be read is damaged, but a folder that can't be reached has none" {
-  var folder = SaveFolder.new()
-  expect folder.save_game(game_of(1)) == :saved
+  folder = SaveFolder.new()
+  expect save(folder, 1) == :saved
   file_details.chmod("/state/secret-rule/game.save", 0)
   expect folder.load_game() fails Damaged { file: :game, .. }
   file_details.chmod("/state", 0)
@@ -116,14 +117,14 @@ test "a save that can't be read is damaged, but a folder that can't be reached h
 }
 
 test "whichever step of a save fails, a whole game is left, and the next save works" {
-  var folder = SaveFolder.new()
-  expect folder.save_game(game_of(1)) == :saved
+  folder = SaveFolder.new()
+  expect save(folder, 1) == :saved
   Fs.failing_changes = [each(0..8)]
-  _ = folder.save_game(game_of(2))
+  _ = save(folder, 2)
   expect holds_game(1) or holds_game(2)
 
   Fs.failing_changes = []
-  expect folder.save_game(game_of(3)) == :saved
+  expect save(folder, 3) == :saved
   expect holds_game(3)
 }
 
@@ -139,20 +140,8 @@ test "a win whose best can't be written is saved with its game" {
   io.make_folders("/state/secret-rule")
   io.save("/state/secret-rule/bests.save", save_format.encode(Bests.new()))
   file_details.chmod("/state/secret-rule/bests.save", 0o444)
-  var folder = SaveFolder.new()
-  expect folder.save_game(won_game()) == :only_game_saved("\"{bests_path}\": access is denied")
+  folder = SaveFolder.new()
+  expect folder.save_game(won_game(), Bests.new())
+    == :only_game_saved("\"{bests_path}\": access is denied")
   expect folder.load_game()?.wins() == won_game().wins()
-}
-
-test "a game that a failed save has left in place still guards its win" {
-  var folder = SaveFolder.new()
-  expect folder.save_game(won_game()) == :saved
-  _ = folder.load_game()
-  Fs.free_bytes = 0
-  expect folder.save_game(game_of(1)) == :not_saved("\"{game_path}\": the disk is full")
-
-  Fs.free_bytes = 1_000_000
-  io.save("/state/secret-rule/bests.save", "scribble")
-  expect folder.save_game(game_of(1)) == :not_saved("{bests_path} has been cut short or changed")
-  expect not holds_game(1)
 }

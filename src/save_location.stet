@@ -3,10 +3,12 @@ import settings
 
 // Returns none if the environment names no usable place for it.
 pub fn find() -> Path? {
-  (if_absolute(settings.path("XDG_STATE_HOME/secret-rule"))
-      else if_absolute(settings.path("HOME/.local/state/secret-rule"))) catch _ {
-    none
-  }
+  from_environment() catch _ { none }
+}
+
+fn from_environment() -> Path? {
+  if_absolute(settings.path("XDG_STATE_HOME/secret-rule"))
+    else if_absolute(settings.path("HOME/.local/state/secret-rule"))
 }
 
 // Any other path would give each working folder a saved game of its own.

@@ -4,6 +4,7 @@ import ./app { App }
 import ./bests { Bests }
 import ./game { Progress }
 import ./save_folder { Damaged, Obstacle, SaveFolder }
+import ./saved_bests { BestsToBeat }
 import ./saving { Saving }
 import ./view
 
@@ -18,8 +19,7 @@ pub type Sitting {
   offered: App? = none,
   // This is none in practice.
   folder: SaveFolder?,
-  // The bests to beat, as they were when they could last be read.
-  bests: Bests = Bests.new(),
+  bests: BestsToBeat = BestsToBeat.unread(Bests.new()),
   // Where the game stood when saving was last tried, and how that went.
   last_tried: Milestone? = none,
   pub readonly saving: Saving = :saved,
@@ -32,7 +32,7 @@ pub fn Sitting.practice(take app: App) -> Sitting {
 // Resumes the saved game, or starts `fresh` if there's none to finish. With `is_new`, it offers
 // `fresh` in place of the saved game, and gets a damaged save out of the way.
 pub fn Sitting.open(take fresh: App, is_new: Bool) -> Sitting {
-  var folder = SaveFolder.new()
+  folder = SaveFolder.new()
 
   // Play goes on after any other failure, and the first save runs into it again.
   folder.hold() catch e {
@@ -40,13 +40,17 @@ pub fn Sitting.open(take fresh: App, is_new: Bool) -> Sitting {
   }
 
   saved = folder.load_game() catch damaged {
-    if is_new { set_aside(edit folder, damaged) } else { fail damaged }
+    if not is_new { fail damaged }
+    _ = set_aside(folder, damaged)
     none
   }
 
-  bests = folder.load_bests() catch damaged {
-    if is_new { set_aside(edit folder, damaged) } else { fail damaged }
-    Bests.new()
+  wins = saved?.wins() else Bests.new()
+  bests = BestsToBeat.read(folder, wins) catch damaged {
+    if not is_new { fail damaged }
+
+    // Bests that are set aside start afresh, so a new game needn't keep the old one's wins.
+    BestsToBeat.unread(if set_aside(folder, damaged) { Bests.new() } else { wins })
   }
 
   if saved is some(last) and not last.game.is_complete() {
@@ -59,10 +63,15 @@ pub fn Sitting.open(take fresh: App, is_new: Bool) -> Sitting {
   Sitting { app: fresh, folder, bests }
 }
 
-// If the save can't be moved, play goes on, and nothing is saved over it.
-fn set_aside(edit folder: SaveFolder, damaged: Damaged) {
-  outcome = "It's kept as {folder.set_aside(damaged.file)}" catch e { "It can't be moved: {e}" }
-  io.print_error("secret-rule: {damaged}. {outcome}.")
+// Returns false if the save can't be moved. Play then goes on, and nothing is saved over it.
+fn set_aside(folder: SaveFolder, damaged: Damaged) -> Bool {
+  kept = folder.set_aside(damaged.file) catch e {
+    io.print_error("secret-rule: {damaged}. It can't be moved: {e}.")
+    return false
+  }
+
+  io.print_error("secret-rule: {damaged}. It's kept as {kept}.")
+  true
 }
 
 // The view runs again after each key that it handles, so a move is saved here before it's painted.
@@ -86,12 +95,14 @@ fn Sitting.milestone(self) -> Milestone {
 
 fn Sitting.save(edit self) {
   @last_tried = @milestone()
-  edit folder = @folder else return
+  folder = @folder else return
 
   // Otherwise a signal would cancel the save, and the move would be shown without it.
   @saving = as_cleanup(() => {
-    if folder.reload_bests() is some(bests) { @bests = bests }
-    @app.compare_win(@bests)
-    folder.save_game(@app)
+    @bests.update_if_readable(folder)
+    @app.compare_win(@bests.last_read)
+    folder.save_game(@app, old_wins: @bests.loaded_wins)
   })
+
+  @bests.note_save(@saving)
 }

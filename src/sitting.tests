@@ -1,4 +1,5 @@
 // These tests stop and resume games at random, on a fake disk.
+import file_details
 import system { FakeDisk, FakeEnv }
 import extra/term_ui as ui
 import ./helpers { peek }
@@ -7,6 +8,7 @@ import ./keyboard {
 }
 import ./levels { Level }
 import ./rules { Rule }
+import ./save_files { bests_path, game_path }
 
 with Env = FakeEnv { vars: Map.of_pairs([("XDG_STATE_HOME", "/state")]) },
   Fs, Disk, FileInfo, FileControl = FakeDisk.new()
@@ -109,7 +111,7 @@ test "the bests are the lowest scores that the screen showed for a win" (steps: 
       }
     }
 
-    bests = SaveFolder.new().load_bests()
+    bests = saved_bests.from_both_files(SaveFolder.new())
     expect Level.all.all(level => bests.best(:level(level)) == notebook.get(level))
     if window.sitting.app.game.is_complete() { return }
   }
@@ -128,4 +130,36 @@ fn expect_win_line(screen: Str, is_seeded: Bool, edit notebook: Map<Level, Int>)
     expect screen.contains(" par. New best! ")
     notebook[level] = score
   }
+}
+
+// Wins level 1, and returns what the saved game's file then holds.
+fn save_a_win() -> List<u8> {
+  var window = open_window(:roll_call, 1)
+  expect window.press(keys_of(:win, window.sitting.app)).contains("New best!")
+  Fs.files[game_path]
+}
+
+test "a game that a failed save has left in place still guards its win" {
+  old_game = save_a_win()
+  var window = open_window(:places, 1, is_new: true)
+  Fs.free_bytes = 0
+  _ = window.press("y")
+  expect window.sitting.saving == :not_saved("\"{game_path}\": the disk is full")
+
+  Fs.free_bytes = 1_000_000
+  io.save("/state/secret-rule/bests.save", "scribble")
+  window.sitting.close()
+  expect window.sitting.saving == :not_saved("{bests_path} has been cut short or changed")
+  expect Fs.files[game_path] == old_game
+}
+
+test "damaged bests that --new can't move don't start afresh, so the old game guards its win" {
+  old_game = save_a_win()
+  io.save("/state/secret-rule/bests.save", "scribble")
+  file_details.chmod("/state/secret-rule", 0o555)
+  var window = open_window(:places, 1, is_new: true)
+  expect Fs.files[bests_path] == "scribble".bytes
+
+  file_details.chmod("/state/secret-rule", 0o755)
+  expect window.press("y").contains("Not saved") and Fs.files[game_path] == old_game
 }

@@ -29,7 +29,7 @@ expect_refused unmet-trait \
 expect_refused over-limits \
   'seen.snapshot()' 'seen.game.snapshot()' 'seen.game.round.snapshot()' \
   'save_format.decode<save_format.SavedGame>([])' 'save_folder.ThisWindow.expects_game([])' \
-  'folder.save_game(seen)' 'sitting.Sitting.open(seen, true)' \
+  'folder.save_game(seen, seen.wins())' 'sitting.Sitting.open(seen, true)' \
   'bytes.try_decode<app.Snapshot>([]).map(forged => App.resume(forged))' \
   'bytes.try_decode<game.GameSnapshot>([]).map(forged => Game.resume(forged))' \
   'bytes.try_decode<round.RoundSnapshot>([]).map(forged => round.Round.resume(forged))'
