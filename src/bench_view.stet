@@ -7,57 +7,53 @@ import ./game { counterexample_cost }
 import ./paint { accent, muted, run, small_piece }
 import ./pieces { longest_row }
 import ./round { Source }
-import ./scrolling { Column }
+import ./scrolling { Column, Sight }
 
 // Two lines of rows, and a border.
 const least_height = 4
 
 // `below` draws what comes under the bench, and is told how many lines the bench can spare for it.
 pub fn show(app: App, terminal_lines: Size, below: fn(Int)) {
-  // Each list would take these keys for itself, and leave none for the other.
-  var is_paging = false
-  ui.intercept_keys(event => {
-    direction = match event {
-      :key(:page_up, :plain) if app.dialog is none => -1
-      :key(:page_down, :plain) if app.dialog is none => 1
-      else => return false
-    }
-
-    for passes in [true, false] {
-      (first, end) = ui.visible_items(title(passes))
-      ui.scroll_by(title(passes), direction * (end - first))
-    }
-
-    is_paging = true
-    true
+  is_paging = scrolling.page([title(true), title(false)], is_allowed: app.dialog is none)
+  sight = Sight.in_sight(terminal_lines, is_paging)
+  with_size_last_seen(sight, (_, lines) => {
+    show_columns(app, sight)
+    below(lines - least_height)
   })
-
-  show_columns(app, true, terminal_lines, is_paging, below)
 }
 
 // A list forgets where it was scrolled to as soon as it isn't drawn, so this draws both in no room.
 pub fn keep_out_of_sight(app: App) {
-  ui.row(width: :fixed(0), height: :fixed(0), () => show_columns(app, false, 0, false, _ => {}))
+  ui.row(width: :fixed(0), height: :fixed(0), () => {
+    // A list is known by the elements around it, so they have to be the same as in `show`.
+    with_size_last_seen(:out_of_sight, (_, _) => show_columns(app, :out_of_sight))
+  })
 }
 
-fn show_columns(
-  app: App,
-  is_in_sight: Bool,
-  terminal_lines: Size,
-  is_paging: Bool,
-  below: fn(Int),
-) {
+// This is `ui.with_size`, except that an element that's out of sight keeps the last size that it
+// had.
+fn with_size_last_seen(sight: Sight, children: fn(Size, Size)) {
   ui.with_size((columns, lines) => {
-    (_, room) = measure(columns, lines, is_in_sight)
-    (_, terminal_height) = measure(columns, terminal_lines, is_in_sight)
-    ui.row(
-      height: :fill,
-      () => for passes in [true, false] {
-        show_column(app, passes, is_in_sight, terminal_height, is_paging)
+    var size = (Size(0), Size(0))
+    ui.with_state(
+      "size",
+      "",
+      size,
+      try_decode<(Size, Size)>,
+      encode_to<(Size, Size)>,
+      (edit kept) => {
+        // For one pass after it comes back into sight, it's still said to have no lines.
+        if sight is not :out_of_sight and lines > 0 { kept = (columns, lines) }
+        size = kept
       },
     )
-    below(room - least_height)
+
+    children(size.0, size.1)
   })
+}
+
+fn show_columns(app: App, sight: Sight) {
+  ui.row(height: :fill, () => for passes in [true, false] { show_column(app, passes, sight) })
 }
 
 table title(passes: Bool) -> Str {
@@ -65,13 +61,11 @@ table title(passes: Bool) -> Str {
   false => "✗ Fails"
 }
 
-fn show_column(app: App, passes: Bool, is_in_sight: Bool, terminal_height: Size, is_paging: Bool) {
+fn show_column(app: App, passes: Bool, sight: Sight) {
   name = title(passes)
   bench = app.game.round.bench
   positions = List.filled_by(bench.size, at => at).filter(at => bench[at].passes == passes)
-  ui.panel(name, width: :fill, height: :fill, () => ui.with_size((columns, lines) => {
-    (width, height) = measure(columns, lines, is_in_sight)
-
+  ui.panel(name, width: :fill, height: :fill, () => with_size_last_seen(sight, (width, height) => {
     // A column that overflows first puts its rows side by side, and then scrolls. The space after
     // a line's last entry is left for the scroll bar.
     entry_width = tui.row_width(entry(app, 0))
@@ -86,29 +80,9 @@ fn show_column(app: App, passes: Bool, is_in_sight: Bool, terminal_height: Size,
     })
 
     place = if app.marked() is some(marked) { positions.find(marked) } else { none }
-    has_changed = ui.has_changed("answer {name}", "{app.answer_count} {width} {terminal_height}")
-    column = Column { name, line_count, height, marked_line: place.map(at => at / per_line) }
-    scrolling.keep_place(column, has_changed, is_paging)
+    column = Column { name, line_count, width, height, marked_line: place.map(at => at / per_line) }
+    scrolling.keep_place(column, app.answer_count, sight)
   }))
-}
-
-// An element that's out of sight keeps the last size that it had.
-fn measure(columns: Size, lines: Size, is_in_sight: Bool) -> (Size, Size) {
-  var size = (Size(0), Size(0))
-  ui.with_state(
-    "size",
-    "",
-    size,
-    try_decode<(Size, Size)>,
-    encode_to<(Size, Size)>,
-    (edit kept) => {
-      // For one pass after it comes back into sight, it's still said to have no lines.
-      if is_in_sight and lines > 0 { kept = (columns, lines) }
-      size = kept
-    },
-  )
-
-  size
 }
 
 fn line(app: App, positions: [Int], room_for_source: Int) -> List<Run> {

@@ -1,24 +1,59 @@
-// Keeps a column of the bench where it's scrolled to, while what's below it changes its height.
+// Decides when the bench moves. Paging and the wheel scroll a column, and an answer or a resize
+// goes to the marked row. Otherwise a column stays where it's scrolled to, whatever changes its
+// height.
 import bytes { encode_to, try_decode }
 import extra/term_ui as ui
 
-pub data Column { name: Str, line_count: Int, height: Size, marked_line: Int? }
+// The bench is out of sight while the terminal is too small.
+pub type Sight = in_sight(terminal_lines: Size, is_paging: Bool) | out_of_sight
 
-// Call this after drawing the column's list. `has_changed` is true after an answer or a resize,
-// either of which goes to the marked row.
-pub fn keep_place(column: Column, has_changed: Bool, is_paging: Bool) {
+pub data Column { name: Str, line_count: Int, width: Size, height: Size, marked_line: Int? }
+
+// Scrolls all of the named lists at Page Up or Page Down, and returns whether it did. Each list
+// would take those keys for itself, and leave none for the others.
+//
+// This is the only handler for them, and the columns hear of it through `Sight`. With a handler in
+// each column as well, a long game took about a third more time.
+pub fn page(names: [Str], is_allowed: Bool) -> Bool {
+  var is_paging = false
+  ui.intercept_keys(event => {
+    direction = match event {
+      :key(:page_up, :plain) if is_allowed => -1
+      :key(:page_down, :plain) if is_allowed => 1
+      else => return false
+    }
+
+    for name in names {
+      (first, end) = ui.visible_items(name)
+      ui.scroll_by(name, direction * (end - first))
+    }
+
+    is_paging = true
+    true
+  })
+
+  is_paging
+}
+
+// Call this after drawing the column's list.
+pub fn keep_place(column: Column, answer_count: Size, sight: Sight) {
   ui.with_state("scroll", column.name, Scroll {}, read_scroll, write_scroll, (edit scroll) => {
     scroll.observe(column)
-    if has_changed and column.marked_line is not none {
+    is_new_occasion = scroll.note_occasion(column, answer_count, sight)
+    if is_new_occasion and column.marked_line is not none {
       (scroll.chosen_top, scroll.shows_mark) = (none, true)
     }
 
-    if has_changed or column.height != scroll.height { scroll.place(column) }
+    if is_new_occasion or column.height != scroll.height { scroll.place(column) }
 
     // Paging chooses what's in sight, even if the column can't move any further.
-    if is_paging { scroll.chosen_top = scroll.top }
+    if sight is :in_sight(_, true) { scroll.chosen_top = scroll.top }
   })
 }
+
+// A change in any of these goes to the marked row. The column's own height isn't one of them, since
+// picking a word or switching desks changes that too.
+data Occasion { answer_count: Size, width: Size, terminal_lines: Size }
 
 type Scroll {
   // The line that belongs at the top, or none if that's the marked row's.
@@ -29,6 +64,19 @@ type Scroll {
   // The lines that were last in sight, and whether the marked row has to stay among them.
   seen: (Size, Size) = (0, 0),
   shows_mark: Bool = false,
+  // This is none until the column has been drawn.
+  occasion: Occasion? = none,
+}
+
+// Returns whether there has been an answer or a resize since the last pass.
+fn Scroll.note_occasion(edit self, column: Column, answer_count: Size, sight: Sight) -> Bool {
+  terminal_lines = match sight {
+    :in_sight(lines, _) => lines
+    :out_of_sight => @occasion?.terminal_lines else 0  // A size that's too small doesn't count.
+  }
+
+  now = Occasion { answer_count, width: column.width, terminal_lines }
+  replace(edit @occasion, now) is some(before) and before != now
 }
 
 // Takes in any scrolling by the player.
@@ -56,14 +104,19 @@ fn Scroll.place(edit self, column: Column) {
 }
 
 // A Scroll is kept between passes as a tuple, since a type that `is Bytes` would count as saved.
-type Fields = (Int?, Int, Size, (Size, Size), Bool)
+type Fields = (Int?, Int, Size, (Size, Size), Bool, (Size, Size, Size)?)
 
 fn read_scroll(kept: [u8]) -> Scroll? {
-  (chosen_top, top, height, seen, shows_mark) = try try_decode<Fields>(kept)
-  Scroll { chosen_top, top, height, seen, shows_mark }
+  (chosen_top, top, height, seen, shows_mark, last) = try try_decode<Fields>(kept)
+  occasion = last.map(((answer_count, width, terminal_lines)) => {
+    Occasion { answer_count, width, terminal_lines }
+  })
+
+  Scroll { chosen_top, top, height, seen, shows_mark, occasion }
 }
 
 fn write_scroll(scroll: Scroll, edit kept: List<u8>) {
-  Scroll { chosen_top, top, height, seen, shows_mark } = scroll
-  encode_to<Fields>((chosen_top, top, height, seen, shows_mark), edit kept)
+  Scroll { chosen_top, top, height, seen, shows_mark, occasion } = scroll
+  last = occasion.map(at => (at.answer_count, at.width, at.terminal_lines))
+  encode_to<Fields>((chosen_top, top, height, seen, shows_mark, last), edit kept)
 }
