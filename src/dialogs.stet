@@ -4,7 +4,7 @@ import ./app { App, Dialog }
 import ./game { Game, counterexample_cost, giving_up_cost }
 import ./paint { key_help, run, small_piece }
 import ./pieces { Piece, longest_row }
-import ./saving { Saving }
+import ./save_status { Saving }
 
 const usual_width = 50
 

@@ -12,7 +12,7 @@ import ./menus { Form, choices_of, form_of }
 import ./pieces { Color, Piece, Row, all_pieces }
 import ./player { Player, failed_save }
 import ./rules { Clause, Kind, Rule }
-import ./saving { Saving }
+import ./save_status { Saving }
 import ./screen { unwrapped, words_above_menu, written }
 import ./terminal_size { is_too_small }
 import ./wording

@@ -5,7 +5,7 @@ import ./app { App }
 import ./helpers { peek }
 import ./keyboard { enter, keys_for, tab }
 import ./levels { Level }
-import ./saving { Saving }
+import ./save_status { Saving }
 import ./screen {
   bench_height, expect_bench_is_readable, fit_lines, fit_on, rows_named, sorted_words,
 }

@@ -14,7 +14,7 @@ import ./app { App }
 import ./bests { Bests }
 import ./save_format { SavedGame }
 import ./save_location
-import ./saving { Saving }
+import ./save_status { Saving }
 
 pub type SaveFile = game | bests
 

@@ -2,7 +2,7 @@
 // even if the file of bests doesn't have it yet.
 import ./bests { Bests }
 import ./save_folder { SaveFolder }
-import ./saving { Saving }
+import ./save_status { Saving }
 
 // Returns the file of bests, along with the wins of a saved game that this window doesn't know.
 // `--scores` knows none. It fails if the bests are damaged.

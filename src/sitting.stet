@@ -4,8 +4,8 @@ import ./app { App }
 import ./bests { Bests }
 import ./game { Progress }
 import ./save_folder { Damaged, Obstacle, SaveFolder }
+import ./save_status { Saving }
 import ./saved_bests { BestsToBeat }
-import ./saving { Saving }
 import ./view
 
 pub data InUse {}

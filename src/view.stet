@@ -14,7 +14,7 @@ import ./paint { accent, alarm, key_help, key_runs, muted, run, small_row, stron
 import ./pieces { longest_row }
 import ./round { Evidence }
 import ./rules { Rule }
-import ./saving { Saving }
+import ./save_status { Saving }
 import ./terminal_size
 import ./theory_view
 
