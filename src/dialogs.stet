@@ -8,6 +8,9 @@ import ./save_status { Saving }
 
 const usual_width = 50
 
+// `ui.dialog` puts a border and a space on each side of its contents.
+const frame_width = 4
+
 pub fn show(edit app: App, dialog: Dialog, saving: Saving) {
   match dialog {
     :help => show_help(edit app)
@@ -16,9 +19,11 @@ pub fn show(edit app: App, dialog: Dialog, saving: Saving) {
       if confirm(edit app, "Give up and see the secret?", cost) { app.give_up() }
     }
     :quit => {
-      // At the usual width, that sentence's "aren't" would be on a line of its own.
-      width = if saving is :only_game_saved(_) { usual_width + 2 } else { usual_width }
-      if confirm(edit app, "Quit?", way_back(app.game, saving), width) { ui.quit() }
+      // It's wide enough to say on one line what's saved.
+      status = what_is_saved(saving)
+      width = max(usual_width, status.char_count() + frame_width)
+      detail = if saving is :practice { "{status} {way_back(app.game)}" } else { Text(status) }
+      if confirm(edit app, "Quit?", detail, width) { ui.quit() }
     }
     :start_over => {
       loss = "A new game will replace this one, which isn't finished."
@@ -27,17 +32,17 @@ pub fn show(edit app: App, dialog: Dialog, saving: Saving) {
   }
 }
 
-fn way_back(game: Game, saving: Saving) -> Text {
-  match saving {
-    :saved => "Your game is saved."
-    :only_game_saved(_) => "Your game is saved, but your best scores aren't."
-    :not_saved(_) => "Your game isn't saved."
-    :practice => {
-      level = game.current.level
-      unsolved = if game.round.status is :won and level.next() is some(next) { next } else { level }
-      "Your score isn't saved. To come back to where you are, start with --level {unsolved.number()}."
-    }
-  }
+table what_is_saved(saving: Saving) -> Str {
+  :practice           => "Your score isn't saved."
+  :saved              => "Your game is saved."
+  :only_game_saved(_) => "Your game is saved, but your best scores aren't."
+  :not_saved(_)       => "Your game isn't saved."
+}
+
+fn way_back(game: Game) -> Text {
+  level = game.current.level
+  unsolved = if game.round.status is :won and level.next() is some(next) { next } else { level }
+  "To come back to where you are, start with --level {unsolved.number()}."
 }
 
 fn confirm(edit app: App, question: Str, detail: Str, width: Size = usual_width) -> Bool {

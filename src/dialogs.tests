@@ -31,6 +31,12 @@ test "quitting after a win says how to come back to the next level" {
   expect player.press("{tab}221tpq").contains("--level 3")
 }
 
+test "the quit dialog says on one line what's saved" {
+  var player = Player.new(size: each((80, 20), (60, 28)))
+  player.saving = :only_game_saved("they're damaged")
+  expect player.press("q").contains("│ Your game is saved, but your best scores aren't. │")
+}
+
 test "the help fits on the screen, and closes" {
   var player = Player.new()
   before = player.press("")

@@ -2,6 +2,7 @@
 import extra/term_ui as ui
 import ./app { App }
 import ./keys { is_backspace_pressed }
+import ./layout
 import ./paint {
   accent, draw_large, key_help, large_width, muted, piece_key, run, small_piece, small_row,
 }
@@ -12,7 +13,7 @@ pub const help = [("1-9", "add"), ("Enter", "test")]
 const slot_width = large_width + 2
 
 pub fn show(edit app: App, height: Size) {
-  ui.panel("Experiment", height: :fixed(height), padding: (1, 0), () => {
+  ui.panel("Experiment", height: :fixed(height), padding: layout.padding, () => {
     ui.row(height: :fill, padding: (1, 1), () => {
       show_draft(app.draft)
       keypad()

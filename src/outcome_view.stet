@@ -4,6 +4,7 @@ import extra/tui { Run }
 import ./app { App }
 import ./bests { Standing }
 import ./game { Game, LevelScore }
+import ./layout
 import ./paint { accent, color_style, muted, run, strong }
 import ./rules { Rule }
 import ./wording
@@ -12,7 +13,7 @@ pub fn show(edit app: App, secret: Rule, height: Size) {
   game = app.game
   is_won = game.round.status is :won
   title = if is_won { "Solved!" } else { "Revealed" }
-  ui.panel(title, height: :fixed(height), padding: (1, 0), border_style: accent, () => {
+  ui.panel(title, height: :fixed(height), padding: layout.padding, border_style: accent, () => {
     ui.styled_text([
       run("The secret: a row passes when "),
       run("{wording.sentence(secret)}.", strong),
@@ -48,7 +49,7 @@ const columns_for_halves = 80
 pub fn show_scorecard(game: Game, columns: Size) {
   results = game.earlier + [game.current]
   per_part = if columns < columns_for_halves { results.size } else { results.size.ceil_div(2) }
-  ui.panel("Scorecard", height: :fill, padding: (1, 0), () => {
+  ui.panel("Scorecard", height: :fill, padding: layout.padding, () => {
     ui.spacer()
     ui.row(
       gap: 2,
@@ -67,11 +68,18 @@ pub fn show_scorecard(game: Game, columns: Size) {
   })
 }
 
+// The column where a scorecard's scores end. That leaves four digits after the longest name, which
+// is " 4 Family Likeness ".
+const scores_end = 23
+
+// The stars take five columns from here, and so just fill a half at `columns_for_halves`.
+const stars_start = 32
+
 // A long score takes its room from the spaces on either side of it.
 fn scorecard_line(result: LevelScore) {
   name = "{"{result.level.number()}".pad_start(2)} {result.level.title} "
-  score = "{result.score}".pad_start(23 - name.size)
-  par = " par {result.level.par} ".pad_end(32 - name.size - score.size)
+  score = "{result.score}".pad_start(scores_end - name.size)
+  par = " par {result.level.par} ".pad_end(stars_start - name.size - score.size)
   ui.styled_text([run(name), run(score, strong), run(par, muted), stars(result)], wraps: false)
 }
 

@@ -5,6 +5,7 @@ import extra/tui { Run, Style }
 import ./app { App }
 import ./editor { Editor }
 import ./keys { is_backspace_pressed }
+import ./layout
 import ./menus { Choice, choices_of, form_of }
 import ./paint { accent, color_style, digit_key, muted, piece_key, run }
 import ./pieces { Piece }
@@ -19,9 +20,9 @@ const menu_gap = 2
 const tag_width = 10
 
 pub fn show(edit app: App, columns: Size) {
-  // Asking the layout for this would leave the panel short for a pass, which scrolls the bench.
-  width = columns - 4
-  ui.panel("Theory: a row passes when…", height: :fit, padding: (1, 0), () => {
+  // Asking `ui.with_size` for this would leave the panel short for a pass, which scrolls the bench.
+  width = layout.width_inside_panel(columns)
+  ui.panel("Theory: a row passes when…", height: :fit, padding: layout.padding, () => {
     show_sentence(app.editor)
     show_advice(app.editor, width)
     show_menu(app.editor, width)

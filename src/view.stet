@@ -8,6 +8,7 @@ import ./dialogs
 import ./experiment_view
 import ./fit
 import ./game { Game, counterexample_cost, giving_up_cost }
+import ./layout
 import ./levels { Level }
 import ./outcome_view
 import ./paint { accent, alarm, key_help, key_runs, muted, run, small_row, strong }
@@ -18,7 +19,8 @@ import ./save_status { Saving }
 import ./terminal_size
 import ./theory_view
 
-// Every panel under the bench has this height, so the screen keeps its shape.
+// The height of the experiment's panel, and of the one that ends a round. The theory's panel fits
+// its contents, which come to the same unless they wrap, so a wide screen keeps its shape.
 const panel_height = 10
 
 // In a short terminal, the last secret's panel gives up its blank lines to leave this many for the
@@ -43,9 +45,9 @@ fn show_game(edit app: App, saving: Saving, columns: Size, lines: Size) {
   header(app.game, columns)
   if app.game.is_complete() {
     outcome_view.show_scorecard(app.game, columns)
-    ui.column(padding: (1, 0), () => ui.styled_text(notice(app)))
+    ui.column(padding: layout.padding, () => ui.styled_text(notice(app)))
   } else {
-    bench_view.show(app, lines, spare_lines => show_remarks(app, columns - 2, spare_lines))
+    bench_view.show(app, lines, spare_lines => show_remarks(app, columns, spare_lines))
   }
 
   if app.game.round.revealed_secret() is some(secret) {
@@ -65,11 +67,12 @@ fn show_game(edit app: App, saving: Saving, columns: Size, lines: Size) {
 }
 
 // Shows the notice, and then at the theory desk, the line about the theory in what room is left.
-fn show_remarks(app: App, width: Size, lines: Int) {
+fn show_remarks(app: App, columns: Size, lines: Int) {
   round = app.game.round
+  width = layout.width_inside_padding(columns)
   runs = notice(app)
   room = lines - tui.wrap(runs, width).size
-  ui.column(padding: (1, 0), () => {
+  ui.column(padding: layout.padding, () => {
     ui.styled_text(runs)
     if app.desk is :theory and round.status is :open and room > 0 {
       wrong = fit.wrong_rows(round.bench, app.editor.theory())
@@ -114,8 +117,8 @@ fn header(game: Game, columns: Size) {
   ]
 
   // The scores are at the right edge, or on a line of their own if they've grown too long.
-  gap = columns - 2 - tui.row_width(title + scores)
-  ui.column(padding: (1, 0), () => {
+  gap = layout.width_inside_padding(columns) - tui.row_width(title + scores)
+  ui.column(padding: layout.padding, () => {
     ui.styled_text(title + [run(if gap > 0 { " ".repeat(gap) } else { "\n" })] + scores)
     ui.text(level.hint, style: muted)
   })
