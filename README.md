@@ -1,205 +1,162 @@
 # Guess the Secret Rule
 
-A puzzle game that fills the terminal. A secret rule sorts rows of one to five colored shapes into
-those that pass and those that fail. Test rows until you see why, and then build a theory from the
-menus. You get a win or a row that proves you wrong. There are ten levels, each subtler than the
-last.
+This is a puzzle game for the terminal, about finding things out by experiment. A secret rule sorts
+rows of one to five colored shapes into those that pass and those that fail. You test rows until you
+see why, and then build a theory from menus. You either win, or get a row that proves you wrong.
+There are ten levels, and the rules get subtler as you go.
 
     stet build
-    tmp/main                        # resumes your saved game, or starts one at level 1
-    tmp/main --new                  # starts over, and may have --level and --seed too
-    tmp/main --level 7 --seed 42    # practice: starts later, and deals the same secrets each time
-    tmp/main --scores               # prints your best scores
+    tmp/main             # resumes your saved game, or starts one at level 1
+    tmp/main --new       # starts over, and may have --level and --seed too
+    tmp/main --level 7   # practices a level, and saves nothing
+    tmp/main --scores    # prints your best scores
 
-It needs a terminal of at least 80 columns by 20 lines, or 60 by 28. In a smaller one it says so, and
-takes no key but Ctrl-C. Your game waits as it was until you make the terminal larger.
+The game needs 80 columns by 20 lines, or 60 by 28. In a smaller terminal it waits, and takes no key
+but Ctrl-C. Each piece carries its color's initial, so `R▲` is a red triangle. You never have to
+tell colors apart, and `NO_COLOR=1` works too.
 
-Every piece carries its color's initial, as in `R▲ B● Y■`, so you never have to tell colors apart,
-and it plays just as well with `NO_COLOR=1`.
+## A first round
+1. Run `tmp/main --level 2 --seed 1`. A seed deals the same secrets each time. The hint says "It's
+   all about one place in the row.", and the game asks "Why does B▲ B▲ pass, when R▲ R● B● Y▲
+   fails?"
+2. Perhaps the row has to start with blue. Press `5` `2` to build `B▲ R▲`, and Enter to test it. The
+   game says "B▲ R▲ passes.", and adds the row to the *bench*, where your evidence collects.
+3. Press Tab for the theory desk, and `2` `1` `1` `b` to pick "the first piece is blue". Press `p`
+   to propose it. You get a counterexample:
 
-## Playing
+       ╭ ✓ Passes ────────────────────────────╮╭ ✗ Fails ─────────────────────────────╮
+       │  1 B▲ B▲           given             ││  2 R▲ R● B● Y▲     given             │
+       │  3 B▲ R▲                             ││ →4 B●              counterexample    │
+       ╰──────────────────────────────────────╯╰──────────────────────────────────────╯
+        Counterexample (+2): B● fails, but your theory says it passes.
+        Your theory gets row 4 wrong.
+
+4. Look again: both passing rows have a triangle second. Press `2` `2` `1` `t` for "the second piece
+   is a triangle", and then `p`. You win, with "★ ★ ★  Score 3, 2 under par". Press `n` for the next
+   level, or `q` and `y` to quit.
+
+## How to play
 | Where | Keys |
 |-|-|
-| Experiment | `1` to `9` add a piece, Backspace removes one, and Enter tests the row. `r` reverses it, and ↑ ↓ copy a row from the bench. Going down past the newest brings back the row that you were building. |
-| Theory | Each menu shows its keys. ← → move between the words, and ↑ ↓ change one. `p` proposes the theory, and so does Enter after the last word. |
-| Both | Tab switches between them. Page Up and Page Down scroll the bench. `g` gives up, `?` helps and `q` quits. |
+| Experiment | `1` to `9` add a piece, Backspace removes one, `r` reverses the row, and Enter tests it. ↑ and ↓ copy a row from the bench, and going down past the newest brings yours back. |
+| Theory | Each menu shows its keys. ← and → move between the words, and ↑ and ↓ change one. `p` proposes the theory, and so does Enter after the last word. |
+| Both | Tab switches desks. Page Up and Page Down scroll the bench. `g` gives up, `?` helps and `q` quits. |
 
-For example, Tab `2` `1` `1` `t` `p` proposes that the first piece is a triangle. A theory has one
-phrase, or two that are joined by "and", "or" or "or (but not both)". Phrases speak of counts,
-places, order, likeness, variety, more and fewer, and even and odd, and each can be negated.
+A round opens with two free rows, one that passes and one that fails. If the first fails when it's
+reversed, that's the second.
 
-At the theory desk, a line under the notice checks your theory against the whole bench, including
-rows that are scrolled out of sight:
+A theory has one phrase, or two that are joined by "and", "or" or "or (but not both)". Phrases speak
+of counts, places, order, likeness, variety, more and fewer, and even and odd, and each can be
+negated. A secret has one phrase up to level 6, and after that two, which both matter. It passes and
+fails a fair share of rows, names colors or shapes but never one exact piece, and is never the
+secret that you were just shown.
 
-    Your theory fits every row on the bench.
-    Your theory gets rows 1, 3 and 4 wrong.
+Your theory wins if it sorts every possible row as the secret does, however it's worded. If the
+bench already refutes it, the game points to the shortest row there that does, and the earliest of
+those. Otherwise you get a new counterexample, as short as possible. While you edit a theory, a line
+lists the rows on the bench that it gets wrong. If the list would leave the bench less than two
+lines, it ends with a count, as in "and 31 more wrong."
 
-It lists each row that your theory puts in the other column, and changes with each word that you pick
-and each new row. It's free, and knows only what you do, so a theory that fits may still earn a
-counterexample. A long list wraps. If it would leave the bench less than two lines, it counts its
-last rows, as in "and 31 more wrong.", and a larger terminal shows more of them.
+As in golf, a low score is a good one. An experiment adds 1, and a counterexample adds 2. Pointers,
+the line about your theory and testing a row again are free. Giving up adds 5, shows the secret and
+deals another on the same level, where your score carries on. Finish within par for three stars, or
+within twice par for two.
 
-As in golf, a low score is a good one. An experiment adds 1, a new counterexample adds 2, and giving
-up adds 5. Finish a level within par for three stars, or within twice par for two.
-
-## Your saved game
+## Saving and best scores
 Each deal, experiment, counterexample, win and giving up is saved before you see it, so killing the
-game takes nothing back. Your theory, your half-built row and the desk that you're at are saved with
-those, and when you quit. Start with no options to carry on. Once a game has reached the scorecard,
-that starts a new one.
+game takes nothing back. Both desks are saved with those, and when you quit. A start with no options
+carries on, or begins a new game if the last one reached the scorecard. `--new` asks before it
+replaces an unfinished game, and `n` or Esc keeps it. `--level` or `--seed` without `--new` is
+practice, which never reads or changes anything saved.
 
-`--new` starts a new saved game. If the old one is unfinished, it shows it and asks "Start over?".
-Only `y` replaces it, and `n` or Esc resumes it. `--level` or `--seed` without `--new` is practice,
-which never reads or changes anything saved.
+A level's best is the lowest score that you've won it with. The whole game's best is the lowest
+total of one game that won all ten levels. Each win is compared with the bests as they're saved just
+then, or with the last that could be read. Bests outlast `--new`, and a game begun with `--seed`
+sets none. `--scores` needs no terminal, and takes no other option.
 
 The files are game.save and bests.save, in `$XDG_STATE_HOME/secret-rule`, or else in
 `~/.local/state/secret-rule`. An `XDG_STATE_HOME` or `HOME` that isn't an absolute path counts as
-unset. The files are binary, so a look won't spoil the secret, but they aren't encrypted.
+unset. The files are binary, so a look won't spoil the secret.
 
-## Best scores
-A level's best is the lowest score that you've won it with, counting rounds that you gave up. The
-whole game's best is the lowest total of one game that won all ten levels. Each win says "New best!",
-or what your best is. It goes by the bests as they're saved at that moment, or if they're damaged or
-out of reach, by the last that could be read.
-
-Bests outlast `--new`. Practice sets none, and nor does a game that was begun with `--seed`.
-`--scores` lists them, needs no terminal and takes no other option.
-
-## When something goes wrong
-- **Another window has the saved game.** A second one says so, and exits with 1. Practice and
-  `--scores` still work, and a game that was killed blocks nothing.
-- **The folder is replaced with a copy during play.** Your window goes on saving there, unless another
-  has opened the copy first. Then that one keeps the game, and yours says "Not saved".
-- **A save is cut short, changed or unreadable.** It's never played or overwritten. The program names
-  it and exits with 1, as `--scores` does if it's the bests. `--new` keeps it under a name such as
-  game.save.damaged-1, and starts afresh. If only the bests are damaged, answer `n` to keep your game.
-- **The bests are damaged during play.** Your game is still saved, and quitting says so, but the screen
-  says "Not saved" until they're moved away or put back. Only a new game has to wait for that, if the
-  old one has the only record of a win.
-- **Saving fails, or there's nowhere to save.** Play goes on, and the last good save stays whole. The
-  screen says "Not saved" until a later save works. Each move that's saved tries again, and so does
-  `q`.
+- **Only one window has the saved game.** A second says so and exits with 1, but practice and
+  `--scores` still work, and a game that was killed blocks nothing. If the folder is replaced with a
+  copy, your window goes on saving there, unless another has opened the copy first.
+- **A save that's cut short, changed or unreadable is damaged.** The program names it and exits with
+  1, as `--scores` does if it's the bests. `--new` keeps it under a name such as
+  game.save.damaged-1, and starts afresh. If only the bests are damaged, answer `n` to keep your
+  game.
+- **If saving fails, or there's nowhere to save, play goes on.** The screen says "Not saved" until a
+  later move, or `q`, saves successfully. If just the bests are damaged during play, your game is
+  still saved, unless it's a new one that would replace the only record of a win.
 
 ## Limits
 - A save that's a link to another folder counts as damaged.
 - Putting back an older saved game during play doesn't end "Not saved". A window knows only its last
   save, and the one that it replaced.
 - A window that can't save may still keep others out.
-- Giving up in a copy of the save shows the secret.
+- The saves aren't encrypted. Anyone who can read game.save can decode it, and giving up in a copy
+  shows the secret.
 
 ## What's proved
-These are proved of the game and the bests in memory. Reading keys, wording and drawing the screen,
-and saving and loading the files are only tested. Except for building a rule from the menus, the
+These are proved of the game and the bests in memory. Except for building a rule from the menus, the
 proofs don't rule out a panic.
 
-- Every rule sorts every row as its phrases' definitions say. Those are in meaning.stet, and share no
-  code with the game's version.
-- A theory wins if, and only if, it sorts every possible row as the secret does.
-- Any other theory gets either a pointer to a row on the bench that refutes it, or, only if there's
-  no such row, a new counterexample. No shorter row is a counterexample. A pointer is to the
-  shortest such row on the bench, and the earliest of those.
-- Checking a theory against the bench finds just the rows that it gets wrong, lowest first and once
-  each. It finds none if, and only if, proposing the theory wouldn't give a pointer.
-- The row and the theory on your desks are the ones that get judged, and the answer comes back
-  unchanged. A game starts at the level that it's given, and building a row or switching desks never
-  changes it.
-- Stepping through the bench never loses the row that was being built, and stepping past the newest
-  row puts it back on the desk. While it's set aside in an open round, only testing a row loses it.
-  Testing a row and starting the next round both leave no row behind.
+- Every rule sorts rows as the separate definitions in meaning.stet say, and any rule can be built
+  from the menus.
+- The row and the theory on your desks are the ones that get judged. Wins, pointers and
+  counterexamples are as described above, and checking a theory against the bench finds just the
+  rows that it gets wrong.
 - The bench records each row as the secret sorts it. No action on the workbench changes an open
-  round's secret, or changes or loses one of its rows.
-- A round that's asked to reveal its secret refuses until it's won or given up. That there's no other
-  way to the secret isn't proved: see the next section.
-- A secret fits its level's hint, as hints.stet reads the hint's words. It has one phrase up to level
-  6 and two after that, and never names one exact piece.
-- A round opens with one row that passes and one that fails. Its secret is never the last round's,
-  in any wording.
-- Any rule, and so any secret, can be built by picking from the menus, whatever theory was there
-  before.
-- Each new experiment adds exactly 1 to the level's score and the total, each counterexample 2 and
-  giving up 5. A repeated row, a pointer, a win and the next round add nothing. A win leads to the
-  next level, and giving up keeps the level and its score.
-- Three stars mean within par, and two mean within twice par, so a better score never costs a star.
-- A snapshot, which is the copy of a game that's taken for saving, resumes with the same secret, bench,
-  scores, later deals, theory, half-built row and desk. A win that was a new best still is.
-- Every move that changes the game changes its level, its score or whether its round is open, won or
-  given up. That each such change gets saved is only tested.
-- The bests that a game earns are scores that it won those levels with, and it earns one for every
-  level that it won. It earns the whole game's best, which is its total, only by winning all ten.
-  A game that can't set bests earns none, and no action on the workbench changes whether it can.
-- Merging two sets of bests keeps the lower of each, so none is lost or gets worse.
-- A win is a new best just when it's lower than the best that it's compared with, or there's none.
-  That each win is compared with your saved best is only tested.
+  round's secret or loses one of its rows, and the round refuses to reveal its secret until it's
+  over.
+- A secret fits its level's hint, as hints.stet reads it, and has the right number of phrases. It
+  never names one exact piece or repeats the last round's. A round opens with a passing and a
+  failing row.
+- Each move adds exactly its price to the score, and the stars follow par.
+- Stepping through the bench never loses the row that you were building.
+- The copy of a game that's taken for saving resumes with the same secret, bench, scores, later
+  deals and desks.
+- The bests that a game earns are scores that it won with, and one that can't set bests earns none.
+  Merging bests keeps the lower of each, and a win is a new best just when it beats the one that
+  it's compared with, or there's none.
 
-One thing is proved about the files: a save asks for the folder's lock before it writes either. That
-this keeps a second window out is only tested.
+One thing is proved about the files: a save asks for the folder's lock before it writes either.
 
-## What keeps the secret from the screen's code
-The compiler enforces these, and test/secrecy.sh checks that it refuses the ways to a saved form.
-- An open round's secret is private to round.stet. The workbench, the game and the round that the
-  screen is given can't be turned into bytes. Only their snapshots can.
-- package.stet lets only one module take each snapshot or resume from it, and only save_folder.stet
-  use files. It also lets only one module call each move directly.
-
-This remains:
-- The parts that save could read the secret. game.stet, app.stet, save_folder.stet and
-  save_format.stet handle a snapshot, and sitting.stet and main.stet start a save. Nothing stops one
-  of them from passing the secret on.
-- Any of the screen's modules could learn the secret by playing a copy of the game. Four of them may
-  make moves, and the others could call those four with keys of their own.
-- Any module could read a `--seed` from the command line, and deal the same secrets again.
-- Anyone who can read game.save can decode it.
-
-## What's checked as it runs
-The dealer tries each secret on 200 random rows, and draws again unless each column gets 30 of them.
-If the secret has two phrases, it also has to differ from each phrase alone on 20. It's proved that
-this leaves no secret that's the same as one of its phrases, and that the dealer picks the passing
-row's reverse if that fails. That the dealer always finds a secret is only tested.
+That a secret is fair is checked at each deal, on 200 random rows. Each column has to get 30 of
+them, and a secret of two phrases has to differ from each phrase alone on 20.
 
 ## What's only tested
-- That the sentence on the screen says what the rule does. A reader that sees only the English sorts
-  267 rows by every possible clause, and random rows by random theories. The fine print is tried on
-  examples.
-- The keys and the screen. Every clause is typed from the menus. In random games, the columns, the
-  notices and the score are compared with a player's notebook after each move. What's said of a
-  theory is compared with its sentence as it's edited. Keys are tried as several terminals send
-  them, and the theory, its advice and the row being built on screens as narrow as 60 columns.
-- The terminal's size. Games are resized at random, and have to stay the same as a twin that never
-  saw a small terminal. At random sizes that are allowed, a screen has to have the same words as a
-  very large one, except for a shortened list of wrong rows, and a bench of two lines or more with
-  every row whole. So do the longest theories, a long secret of each level and the scorecard, at the
-  smallest sizes.
-- That the screen gives nothing away early. Games with different secrets and the same bench get the
-  same keys, and have to look the same.
-- The line about a theory. In random games at random sizes, it's compared with what the theory's
-  English says of the bench, and with what proposing would do. The code that words it is given only
-  the bench, the theory and the room that it has.
-- That the bench stays where you scrolled it, through random editing keys at random sizes.
-- That secrets are varied, that they're fair on rows that the dealer didn't try, and that a secret
-  of two phrases is never just the opposite of one of them.
-- That par can be made on every level, by a player who knows all of the level's secrets.
-- Saving. Random games are killed, closed and resumed, and have to stay the same as a twin that's
-  played in one sitting. Over several games, the bests and each win's line are compared with a
-  notebook of the scores on the screen. A save is cut at every length, and changed at every byte.
-- What goes wrong. On a simulated machine, a move, a win and starting over meet crashes, power cuts
-  and failing disks, and several windows start at once. A script kills and resumes the built program.
-- Saves that change during play. The folder is copied, removed and brought back at random under several
-  windows, and the bests are cut, moved and put back. What you're told is compared with the files and
-  with `--scores`.
-- The scorecard and the options, including that practice saves nothing and `--seed` sets no bests.
+- Reading keys, the options, the English of each rule and everything on the screen are only tested.
+  Random games are compared with a player's notebook, and are resized and scrolled. Games with
+  different secrets and the same bench have to look the same.
+- So are saving and loading the files, keeping a second window out, and comparing each win with your
+  saved best. The tests kill and resume games, damage and move their saves, and simulate power cuts
+  and failing disks.
+- It's only tested that the dealer always finds a secret, that secrets are varied and fair on other
+  rows, and that a player who knows all of a level's secrets can make par.
 
 Nothing checks that the pars suit a person, or that each level is subtler than the last.
 
+## What keeps the secret from the screen's code
+An open round's secret is private to round.stet, and only a game's snapshot can be turned into
+bytes. package.stet lets just one module take or resume each snapshot, call each move directly, or
+use files. The compiler enforces this, and test/secrecy.sh checks that it refuses the ways to a
+saved form.
+
+It isn't proved that there's no other way to the secret. The modules that handle a snapshot or start
+a save could pass it on. The screen's modules could play a copy of the game, and any module could
+read a `--seed` and deal the same secrets again.
+
 ## The code
-In src/, rules.stet says what rules mean, search.stet compares two, and round.stet judges theories.
-levels.stet deals secrets and game.stet keeps score. menus.stet, editor.stet and wording.stet build
-a theory and put it into English, and fit.stet says which rows it gets wrong. app.stet is the
-workbench's state, and view.stet draws it if terminal_size.stet says that there's room. scrolling.stet
-keeps the bench where it's scrolled to.
+| For | Look in src/ at |
+|-|-|
+| Rules | rules.stet says what they mean, search.stet compares two, and wording.stet puts them into English. |
+| The game | levels.stet deals secrets, round.stet judges theories, game.stet keeps score, and bests.stet has the best scores. |
+| The workbench | app.stet is its state. menus.stet and editor.stet build a theory, and fit.stet says which rows it gets wrong. |
+| The screen | view.stet draws it with the `_view` modules and dialogs.stet, if terminal_size.stet says that there's room. layout.stet has the padding, and scrolling.stet decides when the bench moves. |
+| Saving | sitting.stet decides when to save, saved_bests.stet which wins count, and save_status.stet says how a save went. save_location.stet finds the folder, and save_folder.stet has its files, with the parts folder_lock.stet and this_window.stet. save_format.stet has their bytes. |
+| Proofs | meaning.stet and hints.stet say what phrases and hints promise. buildable.stet proves that the menus can build any rule. |
+| Tests | Each .tests file is named for its module or subject. They share keyboard.tests for keys, player.tests to type at the view, screen.tests to read it, machine.tests to run main, save_files.tests for saves, and helpers.tests for rows and rules. |
 
-sitting.stet resumes the game and decides when to save it. save_folder.stet has the files and their
-lock, save_format.stet their bytes, and bests.stet the best scores. saved/ records the saved types,
-so run `stet accept` after changing one.
-
-meaning.stet and hints.stet say what phrases and hints promise, for the proofs. english.tests is the
-reader of sentences. Keep all three apart from the code that they check.
+Keep meaning.stet, hints.stet, english.tests and the tests' other models apart from the code that
+they check. saved/ records the saved types, so run `stet accept` after changing one.
