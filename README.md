@@ -69,10 +69,11 @@ carries on, or begins a new game if the last one reached the scorecard. `--new` 
 replaces an unfinished game, and `n` or Esc keeps it. `--level` or `--seed` without `--new` is
 practice, which never reads or changes anything saved.
 
-A level's best is the lowest score that you've won it with. The whole game's best is the lowest
-total of one game that won all ten levels. Each win is compared with the bests as they're saved just
-then, or with the last that could be read. Bests outlast `--new`, and a game begun with `--seed`
-sets none. `--scores` needs no terminal, and takes no other option.
+A level's best is the lowest score that you've won it with, counting rounds that you gave up. The
+whole game's best is the lowest total of one game that won all ten levels. Each win says "New
+best!", or what your best is. It goes by the bests as they're saved just then, or by the last that
+could be read. Bests outlast `--new`, and a game begun with `--seed` sets none. `--scores` needs no
+terminal, and takes no other option.
 
 The files are game.save and bests.save, in `$XDG_STATE_HOME/secret-rule`, or else in
 `~/.local/state/secret-rule`. An `XDG_STATE_HOME` or `HOME` that isn't an absolute path counts as

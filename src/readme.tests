@@ -1,4 +1,4 @@
-// Plays the round that README.md shows. If this has to change, so does that.
+// Plays the round that README.md shows. Keep the two the same.
 import server/scenarios
 import ./keyboard { enter, tab }
 import ./machine { on_a_new_machine, open, press, quit, screen_of, words_on }
